@@ -1,0 +1,27 @@
+# Notes
+
+## Open questions
+SPEC.md is a brief, so these were decided here. Each changes who gets money.
+
+- **Who keeps a fine, and what if it's larger than the prize?** The arena keeps it, since sharing it
+  out would change what other teams receive. It takes at most the team's prize. The excess is
+  reported as uncollected, and is no part of the pool.
+- **What does a member's contract say?** It gives a fixed percent of what's left after the
+  organization's cut, a share by games played, or both. A substitute's games count in full unless
+  the contract gives a lower rate.
+- **Who gets money that nobody earned?** The arena retains the prizes of places that no team
+  occupies, and the games pot of a team in which nobody's games count, as after a forfeit.
+- **Should one team's invalid contract hold up the others?** It does: input with a mistake in it is
+  refused whole, so that nobody pays from half a settlement.
+- **What does a withholding table look like?** It has marginal brackets of income tax and local tax.
+  It can't express a threshold above which the whole amount is taxed. Nothing is withheld from an
+  organization's cut.
+
+## Rules that must always hold
+1. Payments, withholding and retained amounts equal the pool exactly.
+2. Tied teams equally share the prizes for the places they occupy, to within one won.
+3. One team's fine or contract never changes what another team receives.
+4. Nobody's payment is negative: a fine takes no more than the prize, and tax no more than the share.
+5. Every player and coach gets one statement, with the share that their contract and games give them.
+6. Tax is withheld by the table of the person's own residence, and a missing table is never taken
+   to mean no tax.
