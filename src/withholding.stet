@@ -1,0 +1,49 @@
+// Works out the tax to withhold from one person's share, by a table that the arena supplies.
+import ./money { Percent, Won, whole }
+
+// The rates for the part of a share that's over `over` won, up to the next bracket. Both are
+// percentages of that part, so Korea's 3.3% is 3 and 0.3.
+pub data Bracket { over: Won = 0, income_percent: Percent, local_percent: Percent = 0 }
+  where income_percent.units + local_percent.units <= whole, "the rates add up to more than 100"
+
+// Without a bracket over 0, a table that lost its first row would quietly withhold too little.
+pub type Brackets = List<Bracket> where rises_from_zero(it), "must start over 0 won, and rise"
+
+fn rises_from_zero(brackets: [Bracket]) -> Bool {
+  brackets.size > 0
+    and brackets[0].over == 0
+    and every i in 1..brackets.size { brackets[i - 1].over < brackets[i].over }
+}
+
+pub type RoundingUnit = Int where 1 <= it, "must be at least 1"
+
+// Each tax is rounded down to a multiple of `round_down_to` won.
+pub data Table { brackets: Brackets, round_down_to: RoundingUnit = 1 }
+
+// The table for each tax residence.
+pub type Tables = Map<Text, Table>
+
+pub data Tax { income: Won, local: Won }
+
+pub fn Table.tax_on(self, gross: Won) -> Tax {
+  claim result.income + result.local <= gross
+
+  // The taxes are kept in won times `whole`, so that each is rounded once and not in every bracket.
+  var income = i128(0), local = i128(0), untaxed = gross
+  for bracket in reverse @brackets {
+    invariant 0 <= income and 0 <= local and income + local <= (gross - untaxed) * whole
+
+    if untaxed <= bracket.over { continue }
+    taxed = i128(untaxed - bracket.over)
+    income += taxed * bracket.income_percent.units
+    local += taxed * bracket.local_percent.units
+    untaxed = bracket.over
+  }
+
+  Tax {
+    income: round_down(Won(income / whole), @round_down_to),
+    local: round_down(Won(local / whole), @round_down_to),
+  }
+}
+
+fn round_down(amount: Won, unit: RoundingUnit) -> Won { amount - amount % unit }
