@@ -1,0 +1,116 @@
+// Takes one team's prize through its fine, its organization's cut and withholding. Nothing here
+// can see another team.
+import ./money { Percent, Won, whole }
+import ./roster { Member, Roster, Share }
+import ./withholding { Tables, Tax }
+
+pub data Team { name: Text, fine: Won = 0, organization_percent: Percent, members: Roster }
+
+// What one person earns, and what they're paid after tax.
+pub data Statement { member: Member, share: Share, tax: Tax, payment: Won }
+
+pub data TeamPayout {
+  name: Text,
+  prize: Won,
+  fine_collected: Won,
+  fine_uncollected: Won,  // What the prize couldn't cover. It's no part of the pool.
+  organization_cut: Won,
+  roster_total: Won,  // What's left for the players and coaches.
+  games_pot: Won,     // The part of that which fixed shares leave.
+  unallocated: Won,   // The games pot if nobody's games count, and otherwise 0.
+  statements: List<Statement>,
+}
+
+pub data UnknownResidence { team: Text, member: Text, residence: Text }
+
+pub UnknownResidence is Shown {
+  fn text(self) -> Text {
+    "there's no withholding table for \"{@residence}\", the residence of {@member} in {@team}"
+  }
+}
+
+// All that's paid, withheld or retained out of the team's prize.
+pub spec fn TeamPayout.accounted_for(self) -> Int {
+  @statements.sum(statement => statement.payment + statement.tax.income + statement.tax.local)
+    + @organization_cut
+    + @fine_collected
+    + @unallocated
+}
+
+pub spec fn is_statement_of(
+  statement: Statement,
+  member: Member,
+  share: Share,
+  tables: Tables,
+) -> Bool {
+  gross = share.fixed + share.for_games
+  statement.member == member
+    and statement.share == share
+    and statement.payment + statement.tax.income + statement.tax.local == gross
+    and gross <= Int.max_value()
+    and tables.get(member.residence) is some(rates)
+    and statement.tax == rates.tax_on(gross)
+}
+
+pub fn Team.pay(self, prize: Won, tables: Tables) -> TeamPayout {
+  spec after_fine = max(prize - @fine, 0)
+  claim fails == @members.any(member => not tables.has(member.residence))
+  claim if succeeds { result.prize == prize and result.accounted_for() == prize }
+
+  // The fine comes first, and then the organization's cut.
+  claim if succeeds {
+    result.fine_collected == prize - after_fine
+      and result.fine_collected + result.fine_uncollected == @fine
+      and result.organization_cut == after_fine * @organization_percent.units / whole
+      and result.roster_total == after_fine - result.organization_cut
+  }
+
+  // Everyone has one statement, with their own share, taxed by their own residence's table.
+  claim if succeeds { result.statements.size == @members.size }
+  claim if succeeds {
+    every i, statement in result.statements {
+      is_statement_of(
+        statement,
+        @members[i],
+        roster.divide(result.roster_total, @members).shares[i],
+        tables,
+      )
+    }
+  }
+
+  fine_collected = min(@fine, prize)
+  organization_cut = money.percent_of(prize - fine_collected, @organization_percent)
+  roster_total = prize - fine_collected - organization_cut
+  division = roster.divide(roster_total, @members)
+
+  var statements = List<Statement>()
+  for i, member in @members {
+    invariant statements.size == i
+    invariant every j, statement in statements {
+      is_statement_of(statement, @members[j], division.shares[j], tables)
+    }
+
+    invariant statements.sum(
+      statement => statement.payment + statement.tax.income + statement.tax.local
+    ) == division.shares[..i].sum(share => share.fixed + share.for_games)
+
+    rates = tables.get(member.residence)
+      else fail UnknownResidence { team: @name, member: member.name, residence: member.residence }
+    share = division.shares[i]
+    gross = share.fixed + share.for_games
+    tax = rates.tax_on(gross)
+    statements.push(Statement { member, share, tax, payment: gross - tax.income - tax.local })
+  }
+
+  TeamPayout {
+    name: @name,
+    prize,
+    fine_collected,
+    fine_uncollected: @fine - fine_collected,
+    organization_cut,
+    roster_total,
+    games_pot: division.games_pot,
+    unallocated: division.unallocated,
+    statements,
+  }
+}
