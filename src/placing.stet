@@ -1,0 +1,55 @@
+// Shares a prize among the teams that finished level.
+import ./money { Won }
+import ./team { Team, TeamPayout }
+import ./withholding { Tables }
+
+pub type Teams = List<Team> where it.size > 0, "needs at least one team"
+
+// One team, or several that tied. They occupy a place each, starting with `place`.
+pub data Placing { place: Int, teams: Teams }
+
+pub data PlacingPayout { place: Int, combined_prize: Won, teams: List<TeamPayout> }
+
+pub spec fn PlacingPayout.accounted_for(self) -> Int { @teams.sum(team => team.accounted_for()) }
+
+// Says that the teams share the whole of the combined prize equally, to within one won.
+pub spec fn PlacingPayout.is_shared_equally(self) -> Bool {
+  @teams.sum(team => team.prize) == @combined_prize and every a in @teams {
+    every b in @teams { a.prize - b.prize <= 1 }
+  }
+}
+
+// Says that each team's payout comes from its own terms, its part of the prize and the tables
+// alone.
+pub spec fn PlacingPayout.pays_each_team(self, placing: Placing, tables: Tables) -> Bool {
+  @place == placing.place and @teams.size == placing.teams.size and every i, team in placing.teams {
+    team.pay(money.equal_share(@combined_prize, @teams.size, i), tables) returns payout
+      and @teams[i] == payout
+  }
+}
+
+pub fn Placing.pay(self, combined_prize: Won, tables: Tables) -> PlacingPayout {
+  claim succeeds == @teams.all(team => team.members.all(member => tables.has(member.residence)))
+  claim if succeeds { result.combined_prize == combined_prize }
+  claim if succeeds { result.accounted_for() == combined_prize }
+  claim if succeeds { result.is_shared_equally() }
+  claim if succeeds { result.pays_each_team(self, tables) }
+
+  spec least = combined_prize / @teams.size
+  var teams = List<TeamPayout>()
+  for i, team in @teams {
+    invariant teams.size == i
+    invariant every j, paid in teams {
+      @teams[j].pay(money.equal_share(combined_prize, @teams.size, j), tables) returns payout
+        and paid == payout
+    }
+
+    invariant every paid in teams { least <= paid.prize <= least + 1 }
+    invariant teams.sum(paid => paid.prize) == least * i + min(i, combined_prize % @teams.size)
+    invariant teams.sum(paid => paid.accounted_for()) == teams.sum(paid => paid.prize)
+
+    teams.push(team.pay(money.equal_share(combined_prize, @teams.size, i), tables))
+  }
+
+  PlacingPayout { place: @place, combined_prize, teams }
+}
