@@ -1,0 +1,85 @@
+// The library's entry point: `settle` takes a tournament from its pool to everyone's payment.
+import ./money { Won }
+import ./placing { Placing, PlacingPayout }
+import ./prizes { Merchandise, PlacePercents, Pool }
+import ./withholding { Tables }
+
+pub data Tournament {
+  name: Text,
+  base_prize: Won,
+  merchandise: Merchandise = Merchandise { sales: 0, percent: 0 },
+  place_percents: PlacePercents,
+  withholding: Tables,
+  standings: List<Placing>,  // From first place to last.
+}
+
+pub data Settlement {
+  name: Text,
+  pool: Pool,
+  placings: List<PlacingPayout>,
+  unawarded: Won,  // The prizes for places that no team occupies.
+}
+
+pub data WrongPlace { given: Int, expected: Int }
+
+pub WrongPlace is Shown {
+  fn text(self) -> Text {
+    "the standings have place {@given} where place {@expected} comes next"
+  }
+}
+
+// All that's paid, withheld or retained.
+pub spec fn Settlement.accounted_for(self) -> Int {
+  @placings.sum(placing => placing.accounted_for()) + @unawarded
+}
+
+// Says that the placing's teams equally share the prizes for the places that they occupy.
+pub spec fn is_payout_of(
+  payout: PlacingPayout,
+  placing: Placing,
+  pool: Pool,
+  tables: Tables,
+) -> Bool {
+  start = min(placing.place - 1, pool.place_prizes.size)
+  end = min(placing.place - 1 + placing.teams.size, pool.place_prizes.size)
+  placing.place >= 1
+    and payout.combined_prize == pool.place_prizes[start..end].sum()
+    and payout.is_shared_equally()
+    and payout.pays_each_team(placing, tables)
+}
+
+pub fn Tournament.settle(self) -> Settlement {
+  claim if succeeds {
+    result.pool == Pool(@base_prize, @merchandise, @place_percents)
+  }
+
+  claim if succeeds { result.accounted_for() == result.pool.total }
+  claim if succeeds { result.placings.size == @standings.size }
+  claim if succeeds {
+    every i, payout in result.placings {
+      is_payout_of(payout, @standings[i], result.pool, @withholding)
+    }
+  }
+
+  pool = Pool(@base_prize, @merchandise, @place_percents)
+  var placings = List<PlacingPayout>(), teams_ahead: Size = 0
+  for i, placing in @standings {
+    invariant placings.size == i
+    invariant every j, payout in placings {
+      is_payout_of(payout, @standings[j], pool, @withholding)
+    }
+
+    invariant placings.sum(payout => payout.accounted_for()) + pool.prizes_after(teams_ahead).sum()
+      == pool.total
+
+    if placing.place != teams_ahead + 1 {
+      fail WrongPlace { given: placing.place, expected: teams_ahead + 1 }
+    }
+
+    combined_prize = pool.prizes_after(teams_ahead).first_items(placing.teams.size).sum()
+    placings.push(placing.pay(combined_prize, @withholding))
+    teams_ahead += placing.teams.size
+  }
+
+  Settlement { name: @name, pool, placings, unawarded: pool.prizes_after(teams_ahead).sum() }
+}

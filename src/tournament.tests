@@ -1,0 +1,50 @@
+import ./team { Team }
+
+// Each pair is a place, and the number of teams that finished in it.
+fn final(places: [(Int, Size)]) -> Tournament {
+  Tournament {
+    name: "Final",
+    base_prize: 1_000,
+    place_percents: [50, 25, 15, 10],
+    withholding: Map(),
+    standings: places.map(((place, count)) => Placing {
+      place,
+      teams: List.filled_by(count, i => Team {
+        name: "{place}-{i}",
+        organization_percent: 100,
+        members: [],
+      }),
+    }),
+  }
+}
+
+fn team_prizes(places: [(Int, Size)]) -> List<Won> {
+  final(places).settle().placings.flat_map(placing => placing.teams.map(team => team.prize))
+}
+
+test "without ties, each team has its place's prize" {
+  expect team_prizes([(1, 1), (2, 1), (3, 1), (4, 1), (5, 1)]) == [500, 250, 150, 100, 0]
+}
+
+test "tied teams share the prizes for the places that they occupy" {
+  expect team_prizes([(1, 1), (2, 1), (3, 2)]) == [500, 250, 125, 125]
+  expect team_prizes([(1, 2), (3, 2)]) == [375, 375, 125, 125]
+  expect team_prizes([(1, 1), (2, 3)]) == [500, 167, 167, 166]
+}
+
+test "a tie may run past the last paid place" {
+  expect team_prizes([(1, 3), (4, 3), (7, 1)]) == [300, 300, 300, 34, 33, 33, 0]
+}
+
+test "the prizes for empty places are unawarded" {
+  expect final([(1, 2)]).settle().unawarded == 250
+  expect final([(1, 4)]).settle().unawarded == 0
+  expect final([]).settle().unawarded == 1_000
+}
+
+test "places that overlap, leave a gap or are out of order are refused" {
+  expect final([(1, 2), (2, 1)]).settle() fails WrongPlace { given: 2, expected: 3 }
+  expect final([(1, 1), (1, 1)]).settle() fails WrongPlace { given: 1, expected: 2 }
+  expect final([(1, 1), (3, 1)]).settle() fails WrongPlace { given: 3, expected: 2 }
+  expect final([(2, 1), (1, 1)]).settle() fails WrongPlace { given: 2, expected: 1 }
+}
