@@ -83,3 +83,19 @@ pub fn Tournament.settle(self) -> Settlement {
 
   Settlement { name: @name, pool, placings, unawarded: pool.prizes_after(teams_ahead).sum() }
 }
+
+// One team's fine or contract never changes what another team receives. The two tournaments have
+// the same pool and tables, and one team has the same terms and the same seat in the same tie.
+// Everything else about the other teams may differ.
+pub proof fn other_teams_change_nothing(a: Tournament, b: Tournament, at: Size, seat: Size) {
+  require a.base_prize == b.base_prize, a.merchandise == b.merchandise
+  require a.place_percents == b.place_percents, identical(a.withholding, b.withholding)
+  require at < a.standings.size, at < b.standings.size
+  require a.standings[at].place == b.standings[at].place
+  require seat < a.standings[at].teams.size == b.standings[at].teams.size
+  require a.standings[at].teams[seat] == b.standings[at].teams[seat]
+
+  claim if a.settle() returns first and b.settle() returns second {
+    first.placings[at].teams[seat] == second.placings[at].teams[seat]
+  }
+}

@@ -1,3 +1,6 @@
+import ./money { Percent }
+import ./roster { Member }
+import ./withholding { Bracket, Table }
 import ./team { Team }
 
 // Each pair is a place, and the number of teams that finished in it.
@@ -47,4 +50,21 @@ test "places that overlap, leave a gap or are out of order are refused" {
   expect final([(1, 1), (1, 1)]).settle() fails WrongPlace { given: 1, expected: 2 }
   expect final([(1, 1), (3, 1)]).settle() fails WrongPlace { given: 3, expected: 2 }
   expect final([(2, 1), (1, 1)]).settle() fails WrongPlace { given: 2, expected: 1 }
+}
+
+test "one team's terms change no other team's payout" (fine: Won, cut: Percent, member: Member) {
+  var event = final([(1, 1), (2, 3), (5, 1)])
+  event.withholding[member.residence] = Table { brackets: [Bracket { income_percent: 20 }] }
+  var expected = event.settle()
+
+  event.standings[1].teams[1] = Team {
+    name: "Tigers",
+    fine,
+    organization_percent: cut,
+    members: [member],
+  }
+
+  changed = event.settle()
+  expected.placings[1].teams[1] = changed.placings[1].teams[1]
+  expect changed == expected
 }
