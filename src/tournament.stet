@@ -1,4 +1,5 @@
 // The library's entry point: `settle` takes a tournament from its pool to everyone's payment.
+import unicode
 import ./money { Won }
 import ./placing { Placing, PlacingPayout }
 import ./prizes { Merchandise, PlacePercents, Pool }
@@ -28,6 +29,17 @@ pub WrongPlace is Shown {
   }
 }
 
+pub type ListedTwice = team(Text) | member(team: Text, name: Text)
+
+pub ListedTwice is Shown {
+  fn text(self) -> Text {
+    match self {
+      :team(name) => "{name} is listed twice in the standings"
+      :member(team, name) => "{name} is listed twice in {team}"
+    }
+  }
+}
+
 // All that's paid, withheld or retained.
 pub spec fn Settlement.accounted_for(self) -> Int {
   @placings.sum(placing => placing.accounted_for()) + @unawarded
@@ -48,7 +60,19 @@ pub spec fn is_payout_of(
     and payout.pays_each_team(placing, tables)
 }
 
+// Says that a placing comes straight after the teams ahead of it, and all its people have a table.
+pub spec fn is_payable(placing: Placing, ahead: [Placing], tables: Tables) -> Bool {
+  placing.place == ahead.sum(other => other.teams.size) + 1
+    and placing.teams.all(team => team.members.all(member => tables.has(member.residence)))
+}
+
 pub fn Tournament.settle(self) -> Settlement {
+  // Nothing is refused without one of these reasons.
+  claim succeeds
+    == (Pool(@base_prize, @merchandise, @place_percents) returns _
+      and listed_twice(@standings) is none
+      and every i, placing in @standings { is_payable(placing, @standings[..i], @withholding) })
+
   claim if succeeds {
     result.pool == Pool(@base_prize, @merchandise, @place_percents)
   }
@@ -61,10 +85,13 @@ pub fn Tournament.settle(self) -> Settlement {
     }
   }
 
+  if listed_twice(@standings) is some(mistake) { fail mistake }
   pool = Pool(@base_prize, @merchandise, @place_percents)
   var placings = List<PlacingPayout>(), teams_ahead: Size = 0
   for i, placing in @standings {
     invariant placings.size == i
+    invariant teams_ahead == @standings[..i].sum(other => other.teams.size)
+    invariant every j in 0..i { is_payable(@standings[j], @standings[..j], @withholding) }
     invariant every j, payout in placings {
       is_payout_of(payout, @standings[j], pool, @withholding)
     }
@@ -82,6 +109,22 @@ pub fn Tournament.settle(self) -> Settlement {
   }
 
   Settlement { name: @name, pool, placings, unawarded: pool.prizes_after(teams_ahead).sum() }
+}
+
+// A row that was pasted twice would be paid twice, out of other people's money.
+fn listed_twice(standings: [Placing]) -> ListedTwice? {
+  var team_names = Set<Text>()
+  for placing in standings {
+    for team in placing.teams {
+      if not team_names.add(unicode.name_key(team.name)) { return :team(team.name) }
+      var names = Set<Text>()
+      for member in team.members {
+        if not names.add(unicode.name_key(member.name)) { return :member(team.name, member.name) }
+      }
+    }
+  }
+
+  none
 }
 
 // One team's fine or contract never changes what another team receives. The two tournaments have

@@ -10,16 +10,14 @@ fn final(places: [(Int, Size)]) -> Tournament {
     base_prize: 1_000,
     place_percents: [50, 25, 15, 10],
     withholding: Map(),
-    standings: places.map(((place, count)) => Placing {
-      place,
-      teams: List.filled_by(count, i => Team {
-        name: "{place}-{i}",
-        organization_percent: 100,
-        members: [],
-      }),
+    standings: List.filled_by(places.size, row => Placing {
+      place: places[row].0,
+      teams: List.filled_by(places[row].1, seat => team_named("{row}-{seat}")),
     }),
   }
 }
+
+fn team_named(name: Str) -> Team { Team { name, organization_percent: 100, members: [] } }
 
 fn team_prizes(places: [(Int, Size)]) -> List<Won> {
   final(places).settle().placings.flat_map(placing => placing.teams.map(team => team.prize))
@@ -67,4 +65,22 @@ test "one team's terms change no other team's payout" (fine: Won, cut: Percent, 
   changed = event.settle()
   expected.placings[1].teams[1] = changed.placings[1].teams[1]
   expect changed == expected
+}
+
+test "a team that's listed twice is refused, however it's typed" {
+  var event = final([(1, 1), (2, 1)])
+  event.standings[0].teams[0].name = "Tigers"
+  event.standings[1].teams[0].name = "TIGERS "
+  expect event.settle() fails ListedTwice.team("TIGERS ")
+}
+
+test "a name may appear in two teams, but not twice in one" {
+  member = Member { name: "김민준", role: :player, residence: "KR", games: 1 }
+  var event = final([(1, 2)])
+  event.withholding["KR"] = Table { brackets: [Bracket { income_percent: 3 }] }
+  for edit team in event.standings[0].teams { team.members = [member] }
+  expect event.settle().placings[0].teams.map(team => team.statements.size) == [1, 1]
+
+  event.standings[0].teams[1].members = [member, member]
+  expect event.settle() fails ListedTwice.member("0-1", "김민준")
 }
