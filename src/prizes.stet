@@ -1,4 +1,5 @@
 // Builds the prize pool, and the prize for each place.
+import json { Json }
 import ./money { Percent, Won, is_proportional, whole }
 
 // `percent` of the sales goes into the pool.
@@ -16,6 +17,8 @@ pub type Pool {
 }
   claim @total == @base_prize + @from_merchandise
   claim @place_prizes.sum() == @total
+
+pub Pool is Json
 
 pub data PoolTooLarge {}
 

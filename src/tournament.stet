@@ -1,4 +1,5 @@
 // The library's entry point: `settle` takes a tournament from its pool to everyone's payment.
+import json { Json }
 import unicode
 import ./money { Won }
 import ./placing { Placing, PlacingPayout }
@@ -13,6 +14,11 @@ pub data Tournament {
   withholding: Tables,
   standings: List<Placing>,  // From first place to last.
 }
+
+pub Tournament is Json
+
+// Unknown fields are refused, since a misspelled "fine" would otherwise be no fine at all.
+pub fn Tournament.from_json(source: [u8]) -> Tournament { json.decode_strict<Tournament>(source) }
 
 pub data Settlement {
   name: Text,

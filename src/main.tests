@@ -1,0 +1,89 @@
+// These tests run the real main on a simulated machine.
+import json
+import server/scenarios { CommandResult, run_command }
+
+const example_bytes: [u8] = embed "../examples/final.json"
+
+fn example() -> Text { example_bytes.utf8() else panic("the example is UTF-8") }
+
+fn with_tool(scene: fn()) {
+  scenarios.run(main, autostart: false, files: [("final.json", example())], scene)
+}
+
+fn refusal(message: Str) -> CommandResult {
+  CommandResult { exit_code: 1, stderr: "payouts: {message}\n" }
+}
+
+// Settles the example, with one piece of its text replaced by another.
+fn run_edited(from: Str, to: Str) -> CommandResult {
+  run_command("json -", input: example().replace(from, to))
+}
+
+test "json prints the settlement and its totals" with scenarios {
+  with_tool(() => {
+    run = run_command("json final.json")
+    expect (run.exit_code, run.stderr) == (0, "")
+    printed = json.parse(run.stdout)
+    expect printed.at("settlement").at("pool").at("total").int() == 112_000_003
+    expect printed.at("totals").at("fines").int() == 17_000_000
+    winner = printed.at("settlement").at("placings").item(0).at("teams").item(0)
+    expect winner.at("statements").item(0).at("payment").int() == 21_660_801
+  })
+}
+
+test "a misspelled field is refused" with scenarios {
+  with_tool(() => {
+    expect run_edited(`"fine"`, `"fines"`)
+      == refusal(`"standings[1].teams[0]": line 28: fines isn't allowed here. Did you mean fine?`)
+  })
+}
+
+test "impossible amounts and percents are refused" with scenarios {
+  with_tool(() => {
+    expect run_edited("15000000", "-1")
+      == refusal(`"standings[2].teams[1].fine": can't be negative`)
+    expect run_edited("100000000", "100.5") == refusal(`"base_prize": must be a whole number`)
+    expect run_edited("100000000", "{Int.max_value()}")
+      == refusal("the pool is more than 9,223,372,036,854,775,807 won")
+    expect run_edited("25 }", "101 }") == refusal(`"merchandise.percent": must be from 0 to 100`)
+    for percents in ["", "50, 49.999999", "50, 51"] {
+      expect run_edited("50, 25, 15, 10", percents)
+        == refusal(`"place_percents": must add up to 100`)
+    }
+
+    expect run_edited(`"game_percent": 50`, `"fixed_percent": 91`)
+      == refusal(`"standings[0].teams[0].members": the fixed percents add up to more than 100`)
+  })
+}
+
+test "mistakes in the withholding tables are refused" with scenarios {
+  with_tool(() => {
+    bad_brackets = refusal(`"withholding.*.brackets, line 14": must start over 0 won, and rise`)
+    expect run_edited(`"over": 3000000`, `"over": 0`) == bad_brackets
+    expect run_edited(`{ "income_percent": 0 },`, "") == bad_brackets
+    expect run_edited("0.3", "97.1")
+      == refusal(`"withholding.*.brackets[0], line 7": the rates add up to more than 100`)
+    expect run_edited(`"US": `, `"KR": `) == refusal(`"withholding.*, line 8": appears twice`)
+    expect run_edited(`"US": `, `"CA": `)
+      == refusal(`there's no withholding table for "US", the residence of Echo in Tigers`)
+  })
+}
+
+test "mistakes in the standings are refused" with scenarios {
+  with_tool(() => {
+    expect run_edited(`"place": 3`, `"place": 4`)
+      == refusal("the standings have place 4 where place 3 comes next")
+    expect run_edited(`"place": 3`, `"place": 3, "teams": [] }, { "place": 3`)
+      == refusal(`"standings[2].teams": needs at least one team`)
+    expect run_edited("Foxes", "Cranes") == refusal("Cranes is listed twice in the standings")
+    expect run_edited("Frost", "Dawn") == refusal("Dawn is listed twice in Cranes")
+  })
+}
+
+test "a missing file or a wrong command exits with 2" with scenarios {
+  with_tool(() => {
+    expect run_command("json x")
+      == CommandResult { exit_code: 2, stderr: "payouts: \"x\": no such file or folder\n" }
+    expect run_command("pay final.json").exit_code == 2
+  })
+}
