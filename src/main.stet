@@ -7,9 +7,17 @@ import ./tournament { Tournament }
 
 // Settles the tournament that a JSON file describes. Name - as the file to read standard input.
 type Command =
-  | json(file: cli.FileOrDash)  // print the whole settlement as JSON
+  | statements(file: cli.FileOrDash)                         // print everyone's statement
+  | statement(file: cli.FileOrDash, team: Text, name: Text)  // print one person's statement
+  | json(file: cli.FileOrDash)                               // print the whole settlement as JSON
 
 Command is cli.Cli
+
+data NoSuchMember { team: Text, name: Text }
+
+NoSuchMember is Shown {
+  fn text(self) -> Text { "there's nobody named {@name} in a team named {@team}" }
+}
 
 table Exit    | code: u8 {
   refused     | 1
@@ -23,13 +31,17 @@ fn Exit.report(self, message: Str) -> u8 {
 
 fn Command.read_input(self) -> List<u8> {
   match self {
-    :json(file) => io.reader_or_stdin(file.path()).read_all()
+    :statements(file) | :statement(file, _, _) | :json(file) =>
+      io.reader_or_stdin(file.path()).read_all()
   }
 }
 
 fn Command.output(self, input: [u8]) -> Text {
   settlement = Tournament.from_json(input).settle()
   match self {
+    :statements(_) => report.all_statements(settlement)
+    :statement(_, team, name) => report.statement_for(settlement, team, name)
+      else fail NoSuchMember { team, name }
     :json(_) => report.as_json(settlement)
   }
 }

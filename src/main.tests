@@ -87,3 +87,65 @@ test "a missing file or a wrong command exits with 2" with scenarios {
     expect run_command("pay final.json").exit_code == 2
   })
 }
+
+// Minh's 4 games count as 2 of the team's 18, and the first 3,000,000 won aren't taxed.
+const minhs_statement = """
+  Seoul Winter Final: statement for Minh, in won
+  Tigers (place 1), substitute, tax residence VN
+    Team prize                      56,000,002
+    Team fine                                0
+    Organization's cut             -11,200,000
+    For players and coaches         44,800,002
+    Your fixed share, 0%                     0
+    Your share for 4 games at 50%    4,480,000
+    Your share before tax            4,480,000
+    Income tax withheld               -296,000
+    Local tax withheld                 -29,600
+    Your payment                     4,154,400
+
+  """
+
+const dawns_statement = """
+  Seoul Winter Final: statement for Dawn, in won
+  Cranes (place 2), player, tax residence KR
+    Team prize                       28,000,001
+    Team fine                        -3,000,000
+    Organization's cut               -7,500,000
+    For players and coaches          17,500,001
+    Your fixed share, 12.5%           2,187,500
+    Your share for 10 games at 100%   7,656,251
+    Your share before tax             9,843,751
+    Income tax withheld                -295,310
+    Local tax withheld                  -29,530
+    Your payment                      9,518,911
+
+  """
+
+test "statement prints one person's statement" with scenarios {
+  with_tool(() => {
+    expect run_command("statement final.json Tigers Minh")
+      == CommandResult { stdout: minhs_statement }
+    expect run_command("statement final.json cranes DAWN")
+      == CommandResult { stdout: dawns_statement }
+    expect run_command("statement final.json Cranes Minh")
+      == refusal("there's nobody named Minh in a team named Cranes")
+    expect run_command("statement final.json Owls Minh")
+      == refusal("there's nobody named Minh in a team named Owls")
+  })
+}
+
+test "statements prints one for everyone, even those who are paid nothing" with scenarios {
+  with_tool(() => {
+    printed = run_command("statements final.json").stdout
+    expect printed.count("Your payment") == 10
+    expect printed.contains("\n\n{minhs_statement}\n")
+    expect printed.contains("for Sage, in won\nMagpies (tied for places 3-4), player")
+  })
+}
+
+test "a name can't add a line to a statement" with scenarios {
+  with_tool(() => {
+    input = example().replace("Minh", `Minh\n\u001b[2J`)
+    expect run_command("statements -", input: input).stdout.contains("Minh\u{fffd}\u{fffd}[2J")
+  })
+}

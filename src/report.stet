@@ -1,5 +1,10 @@
 // Writes a settlement out, for people and for other programs.
 import json { Json }
+import printf
+import unicode
+import ./money { Percent }
+import ./placing { PlacingPayout }
+import ./team { Statement, TeamPayout }
 import ./totals { Totals }
 import ./tournament { Settlement }
 
@@ -10,3 +15,72 @@ Export is Json
 pub fn as_json(settlement: Settlement) -> Text {
   json.pretty(json.encode(Export { settlement, totals: Totals(settlement) })) + "\n"
 }
+
+// Everyone's statements, with a blank line between them.
+pub fn all_statements(settlement: Settlement) -> Text {
+  var pages = List<Text>()
+  for placing in settlement.placings {
+    for team in placing.teams {
+      for statement in team.statements {
+        pages.push(statement_page(settlement.name, placing, team, statement))
+      }
+    }
+  }
+
+  pages.join("\n")
+}
+
+// Returns none if there's no such team, or no such member in it.
+pub fn statement_for(settlement: Settlement, team_name: Str, member_name: Str) -> Text? {
+  for placing in settlement.placings {
+    team = placing.teams.first_where(each => is_same_name(each.name, team_name)) else continue
+    statement = try team.statements.first_where(each => is_same_name(each.member.name, member_name))
+    return statement_page(settlement.name, placing, team, statement)
+  }
+
+  none
+}
+
+fn is_same_name(a: Str, b: Str) -> Bool { unicode.name_key(a) == unicode.name_key(b) }
+
+// A page is meant for one person, so it names no teammate and lists no teammate's payment.
+fn statement_page(
+  event: Str,
+  placing: PlacingPayout,
+  team: TeamPayout,
+  statement: Statement,
+) -> Text {
+  Statement { member, share, tax, payment } = statement
+  games = Int(member.games).with_noun("game", "games")
+  heading("{event}: statement for {member.name}, in won")
+    + heading(
+      "{team.name} ({place_text(placing)}), {member.role.name}, tax residence {member.residence}"
+    )
+    + amounts([
+      ("Team prize", team.prize),
+      ("Team fine", -team.fine_collected),
+      ("Organization's cut", -team.organization_cut),
+      ("For players and coaches", team.roster_total),
+      ("Your fixed share, {percent_text(member.contract.fixed_percent)}", share.fixed),
+      ("Your share for {games} at {percent_text(member.contract.game_percent)}", share.for_games),
+      ("Your share before tax", share.fixed + share.for_games),
+      ("Income tax withheld", -tax.income),
+      ("Local tax withheld", -tax.local),
+      ("Your payment", payment),
+    ])
+}
+
+// Names come from the input, and mustn't be able to forge a line or control the terminal.
+fn heading(text: Str) -> Text { printf.replace_control_chars(text) + "\n" }
+
+fn amounts(rows: [(Text, Int)]) -> Text {
+  cells: List<List<Text>> = rows.map(((label, amount)) => ["  {label}", amount.with_commas()])
+  unicode.format_table(cells, [:left, :right])
+}
+
+fn place_text(placing: PlacingPayout) -> Text {
+  if placing.teams.size == 1 { return "place {placing.place}" }
+  "tied for places {placing.place}-{placing.place + placing.teams.size - 1}"
+}
+
+fn percent_text(percent: Percent) -> Text { "{percent.text().without_trailing_zeros()}%" }
