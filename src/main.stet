@@ -7,6 +7,7 @@ import ./tournament { Tournament }
 
 // Settles the tournament that a JSON file describes. Name - as the file to read standard input.
 type Command =
+  | summary(file: cli.FileOrDash)                            // print the pool, and where it goes
   | statements(file: cli.FileOrDash)                         // print everyone's statement
   | statement(file: cli.FileOrDash, team: Text, name: Text)  // print one person's statement
   | json(file: cli.FileOrDash)                               // print the whole settlement as JSON
@@ -31,7 +32,7 @@ fn Exit.report(self, message: Str) -> u8 {
 
 fn Command.read_input(self) -> List<u8> {
   match self {
-    :statements(file) | :statement(file, _, _) | :json(file) =>
+    :summary(file) | :statements(file) | :statement(file, _, _) | :json(file) =>
       io.reader_or_stdin(file.path()).read_all()
   }
 }
@@ -39,6 +40,7 @@ fn Command.read_input(self) -> List<u8> {
 fn Command.output(self, input: [u8]) -> Text {
   settlement = Tournament.from_json(input).settle()
   match self {
+    :summary(_) => report.summary(settlement)
     :statements(_) => report.all_statements(settlement)
     :statement(_, team, name) => report.statement_for(settlement, team, name)
       else fail NoSuchMember { team, name }

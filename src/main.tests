@@ -149,3 +149,41 @@ test "a name can't add a line to a statement" with scenarios {
     expect run_command("statements -", input: input).stdout.contains("Minh\u{fffd}\u{fffd}[2J")
   })
 }
+
+const summary = """
+  Seoul Winter Final: prize payouts, in won
+    Base prize        100,000,000
+    From merchandise   12,000,003
+    Pool              112,000,003
+
+  Place  Team          Prize        Fine  Organization     Members  Unallocated  Uncollected fine
+  1      Tigers   56,000,002           0    11,200,000  44,800,002            0                 0
+  2      Cranes   28,000,001   3,000,000     7,500,000  17,500,001            0                 0
+  3-4    Foxes    14,000,000           0             0  14,000,000            0                 0
+  3-4    Magpies  14,000,000  14,000,000             0           0            0         1,000,000
+
+  Where the pool goes
+    Paid to players and coaches       69,133,083
+    Paid to organizations             18,700,000
+    Withheld: income tax               6,515,390
+    Withheld: local tax                  651,530
+    Retained: fines                   17,000,000
+    Retained: unallocated games pots           0
+    Retained: unawarded prizes                 0
+
+  """
+
+test "summary prints the pool, and where it goes" with scenarios {
+  with_tool(() => {
+    expect run_command("summary final.json") == CommandResult { stdout: summary }
+  })
+}
+
+test "summary shows what's retained after a forfeit, and for an empty place" with scenarios {
+  with_tool(() => {
+    input = example().replace(`"games": 5`, `"games": 0`).replace("15, 10", "15, 5, 5")
+    printed = run_command("summary -", input: input).stdout.words().list().join(" ")
+    expect printed.contains("3-4 Foxes 11,200,000 0 0 0 11,200,000 0")
+    expect printed.ends_with("games pots 11,200,000 Retained: unawarded prizes 5,600,000")
+  })
+}

@@ -16,6 +16,56 @@ pub fn as_json(settlement: Settlement) -> Text {
   json.pretty(json.encode(Export { settlement, totals: Totals(settlement) })) + "\n"
 }
 
+// The arena's view: where the pool came from, each team's part, and where all of it goes.
+pub fn summary(settlement: Settlement) -> Text {
+  pool = settlement.pool
+  totals = Totals(settlement)
+  sources = amounts([
+    ("Base prize", pool.base_prize),
+    ("From merchandise", pool.from_merchandise),
+    ("Pool", pool.total),
+  ])
+
+  destinations = amounts([
+    ("Paid to players and coaches", totals.to_members),
+    ("Paid to organizations", totals.to_organizations),
+    ("Withheld: income tax", totals.income_tax),
+    ("Withheld: local tax", totals.local_tax),
+    ("Retained: fines", totals.fines),
+    ("Retained: unallocated games pots", totals.unallocated),
+    ("Retained: unawarded prizes", totals.unawarded),
+  ])
+
+  heading("{settlement.name}: prize payouts, in won")
+    + "{sources}\n{team_table(settlement.placings)}\nWhere the pool goes\n{destinations}"
+}
+
+fn team_table(placings: [PlacingPayout]) -> Text {
+  var rows: List<List<Text>> = [
+    [
+      "Place", "Team", "Prize", "Fine", "Organization", "Members", "Unallocated",
+      "Uncollected fine",
+    ],
+  ]
+
+  for placing in placings {
+    for team in placing.teams {
+      figures: List<Int> = [
+        team.prize,
+        team.fine_collected,
+        team.organization_cut,
+        team.roster_total - team.unallocated,
+        team.unallocated,
+        team.fine_uncollected,
+      ]
+
+      rows.push([places(placing), team.name] + figures.map(figure => figure.with_commas()))
+    }
+  }
+
+  unicode.format_table(rows, [:left, :left, :right, :right, :right, :right, :right, :right])
+}
+
 // Everyone's statements, with a blank line between them.
 pub fn all_statements(settlement: Settlement) -> Text {
   var pages = List<Text>()
@@ -51,11 +101,10 @@ fn statement_page(
   statement: Statement,
 ) -> Text {
   Statement { member, share, tax, payment } = statement
+  finish = (if placing.teams.size == 1 { "place " } else { "tied for places " }) + places(placing)
   games = Int(member.games).with_noun("game", "games")
   heading("{event}: statement for {member.name}, in won")
-    + heading(
-      "{team.name} ({place_text(placing)}), {member.role.name}, tax residence {member.residence}"
-    )
+    + heading("{team.name} ({finish}), {member.role.name}, tax residence {member.residence}")
     + amounts([
       ("Team prize", team.prize),
       ("Team fine", -team.fine_collected),
@@ -78,9 +127,10 @@ fn amounts(rows: [(Text, Int)]) -> Text {
   unicode.format_table(cells, [:left, :right])
 }
 
-fn place_text(placing: PlacingPayout) -> Text {
-  if placing.teams.size == 1 { return "place {placing.place}" }
-  "tied for places {placing.place}-{placing.place + placing.teams.size - 1}"
+// The places that the teams occupy, such as 2 or 3-4.
+fn places(placing: PlacingPayout) -> Text {
+  last = placing.place + placing.teams.size - 1
+  if last == placing.place { "{last}" } else { "{placing.place}-{last}" }
 }
 
 fn percent_text(percent: Percent) -> Text { "{percent.text().without_trailing_zeros()}%" }
