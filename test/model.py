@@ -1,0 +1,145 @@
+#!/usr/bin/env python3
+"""Compares the built program with a model in exact fractions, on random and large tournaments."""
+import json
+import os
+import random
+import subprocess
+from collections import Counter
+from fractions import Fraction
+from math import floor
+
+MAX_WON = 2**63 - 1
+rng = random.Random(2027)
+
+
+def rate(percent):
+    return Fraction(str(percent)) / 100
+
+
+def apportion(amount, weights):
+    total = sum(weights)
+    exact = [Fraction(amount * weight, total) for weight in weights]
+    shares = [floor(share) for share in exact]
+    by_loss = sorted(range(len(shares)), key=lambda i: shares[i] - exact[i])
+    for i in by_loss[: amount - sum(shares)]:
+        shares[i] += 1
+    return shares
+
+
+def tax(table, column, gross):
+    tops = [bracket["over"] for bracket in table["brackets"][1:]] + [gross]
+    exact = sum(
+        max(min(gross, top) - bracket["over"], 0) * rate(bracket[column])
+        for bracket, top in zip(table["brackets"], tops)
+    )
+    return exact // table["round_down_to"] * table["round_down_to"]
+
+
+def pay_team(team, prize, tables, totals):
+    members = team["members"]
+    fine = min(team["fine"], prize)
+    cut = floor((prize - fine) * rate(team["organization_percent"]))
+    fixed_rates = [rate(member["contract"]["fixed_percent"]) for member in members]
+    *fixed, pot = apportion(prize - fine - cut, fixed_rates + [1 - sum(fixed_rates)])
+    games = [member["games"] * rate(member["contract"]["game_percent"]) for member in members]
+    for_games = apportion(pot, games) if any(games) else [0] * len(members)
+    totals.update(fines=fine, to_organizations=cut, unallocated=pot - sum(for_games))
+    for member, *shares in zip(members, fixed, for_games):
+        table, gross = tables[member["residence"]], sum(shares)
+        income, local = tax(table, "income_percent", gross), tax(table, "local_percent", gross)
+        totals.update(to_members=gross - income - local, income_tax=income, local_tax=local)
+        yield (team["name"], prize, member["name"], *shares, income, local, gross - income - local)
+
+
+def settle(event):
+    merchandise = event["merchandise"]
+    pool = event["base_prize"] + floor(merchandise["sales"] * rate(merchandise["percent"]))
+    prizes = apportion(pool, [rate(percent) for percent in event["place_percents"]])
+    rows, totals = [], Counter()
+    for placing in event["standings"]:
+        count = len(placing["teams"])
+        occupied, prizes = prizes[:count], prizes[count:]
+        for team, prize in zip(placing["teams"], apportion(sum(occupied), [1] * count)):
+            rows += pay_team(team, prize, event["withholding"], totals)
+    totals.update(unawarded=sum(prizes))
+    return pool, rows, totals
+
+
+def check(event):
+    run = subprocess.run(
+        [os.environ["PROGRAM"], "json", "-"],
+        input=json.dumps(event), stdout=subprocess.PIPE, text=True, check=True,
+    )
+    printed = json.loads(run.stdout)
+    printed_rows = [
+        (team["name"], team["prize"], each["member"]["name"], each["share"]["fixed"],
+         each["share"]["for_games"], each["tax"]["income"], each["tax"]["local"], each["payment"])
+        for placing in printed["settlement"]["placings"]
+        for team in placing["teams"]
+        for each in team["statements"]
+    ]
+    pool, rows, totals = settle(event)
+    assert printed_rows == rows, f"the statements differ for {event['name']}"
+    assert +Counter(printed["totals"]) == +totals, f"the totals differ for {event['name']}"
+    assert sum(printed["totals"].values()) == pool, f"{event['name']} doesn't add up"
+
+
+def some_won(most=MAX_WON):
+    return min(rng.choice([0, rng.randrange(100), rng.randrange(10**10), rng.randrange(MAX_WON)]), most)
+
+
+def percents_of_100(count):
+    step = rng.choice([1, 25_000_000])  # The coarse step makes zeros and equal remainders common.
+    cuts = sorted(rng.randrange(0, 100_000_001, step) for _ in range(count - 1))
+    return [(high - low) / 1e6 for low, high in zip([0] + cuts, cuts + [100_000_000])]
+
+
+def some_percent():
+    return percents_of_100(2)[0]
+
+
+def some_table():
+    brackets = []
+    for over in sorted({0, some_won(), some_won()}):
+        income, local, _ = percents_of_100(3)
+        brackets.append({"over": over, "income_percent": income, "local_percent": local})
+    return {"brackets": brackets, "round_down_to": rng.choice([1, 10, 1000])}
+
+
+def some_team(name, size):
+    members = [
+        {
+            "name": f"member {i}",
+            "role": rng.choice(["player", "substitute", "coach"]),
+            "residence": rng.choice(["KR", "US"]),
+            "games": rng.choice([0, 3, 7, 2**32 - 1]),
+            "contract": {"fixed_percent": fixed, "game_percent": some_percent()},
+        }
+        for i, fixed in enumerate(percents_of_100(size + 1)[:size])
+    ]
+    fine = rng.choice([0, some_won()])
+    return {"name": name, "fine": fine, "organization_percent": some_percent(), "members": members}
+
+
+def some_event(name, base_prize, tie_sizes, paid_places):
+    standings, place = [], 1
+    for count in tie_sizes:
+        teams = [some_team(f"team {place + i}", rng.randrange(9)) for i in range(count)]
+        standings.append({"place": place, "teams": teams})
+        place += count
+    return {
+        "name": name,
+        "base_prize": base_prize,
+        "merchandise": {"sales": some_won(MAX_WON - base_prize), "percent": some_percent()},
+        "place_percents": percents_of_100(paid_places),
+        "withholding": {"KR": some_table(), "US": some_table()},
+        "standings": standings,
+    }
+
+
+for number in range(300):
+    ties = [rng.randint(1, 4) for _ in range(rng.randrange(5))]
+    check(some_event(f"event {number}", some_won(), ties, rng.randint(1, 8)))
+
+# A knockout of 16,384 teams, for the largest pool.
+check(some_event("the open", MAX_WON, [1] + [2**stage for stage in range(14)], 10_000))
