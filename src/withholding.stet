@@ -25,12 +25,40 @@ pub type Tables = Map<Text, Table>
 
 pub data Tax { income: Won, local: Won }
 
+// How much of `gross` lies between a bracket's threshold and the next one's.
+pub spec fn Table.part_in_bracket(self, i: Int, gross: Int) -> Int {
+  bracket = @brackets.get(i) else return 0
+  top = if @brackets.get(i + 1) is some(next) { min(gross, next.over) } else { gross }
+  max(top - bracket.over, 0)
+}
+
+// Taxes before they're rounded, in won times `whole`.
+pub spec data ExactTax { income: Int, local: Int }
+
+// What the brackets from `first` on take from `gross`.
+pub spec fn Table.exact_tax(self, gross: Int, first: Int) -> ExactTax {
+  decreases @brackets.size - first
+
+  bracket = @brackets.get(first) else return ExactTax { income: 0, local: 0 }
+  taxed = @part_in_bracket(first, gross)
+  higher = @exact_tax(gross, first + 1)
+  ExactTax {
+    income: taxed * bracket.income_percent.units + higher.income,
+    local: taxed * bracket.local_percent.units + higher.local,
+  }
+}
+
 pub fn Table.tax_on(self, gross: Won) -> Tax {
+  spec exact = @exact_tax(gross, 0)
+  claim result.income == exact.income / whole / @round_down_to * @round_down_to
+  claim result.local == exact.local / whole / @round_down_to * @round_down_to
   claim result.income + result.local <= gross
 
   // The taxes are kept in won times `whole`, so that each is rounded once and not in every bracket.
   var income = i128(0), local = i128(0), untaxed = gross
-  for bracket in reverse @brackets {
+  for i, bracket in reverse @brackets {
+    invariant untaxed == if i < @brackets.size { min(gross, @brackets[i].over) } else { gross }
+    invariant income == @exact_tax(gross, i).income and local == @exact_tax(gross, i).local
     invariant 0 <= income and 0 <= local and income + local <= (gross - untaxed) * whole
 
     if untaxed <= bracket.over { continue }
