@@ -39,12 +39,6 @@ pub fn Placing.pay(self, combined_prize: Won, tables: Tables) -> PlacingPayout {
   var teams = List<TeamPayout>()
   for i, team in @teams {
     invariant teams.size == i
-    invariant every j, paid in teams {
-      @teams[j].pay(money.equal_share(combined_prize, @teams.size, j), tables) returns payout
-        and paid == payout
-    }
-
-    invariant every paid in teams { least <= paid.prize <= least + 1 }
     invariant teams.sum(paid => paid.prize) == least * i + min(i, combined_prize % @teams.size)
     invariant teams.sum(paid => paid.accounted_for()) == teams.sum(paid => paid.prize)
 

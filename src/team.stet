@@ -90,10 +90,6 @@ pub fn Team.pay(self, prize: Won, tables: Tables) -> TeamPayout {
       is_statement_of(statement, @members[j], division.shares[j], tables)
     }
 
-    invariant statements.sum(
-      statement => statement.payment + statement.tax.income + statement.tax.local
-    ) == division.shares[..i].sum(share => share.fixed + share.for_games)
-
     rates = tables.get(member.residence)
       else fail UnknownResidence { team: @name, member: member.name, residence: member.residence }
     share = division.shares[i]

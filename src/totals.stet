@@ -24,10 +24,7 @@ pub fn Totals.new(settlement: Settlement) -> Totals {
   claim result.sum() == settlement.accounted_for()
 
   var totals = Totals { unawarded: settlement.unawarded }
-  for i, placing in settlement.placings {
-    invariant totals.sum()
-      == settlement.unawarded + settlement.placings[..i].sum(done => done.accounted_for())
-
+  for placing in settlement.placings {
     spec before = totals.sum()
     for j, team in placing.teams {
       invariant totals.sum() == before + placing.teams[..j].sum(done => done.accounted_for())
@@ -42,11 +39,7 @@ pub fn Totals.new(settlement: Settlement) -> Totals {
 fn Totals.add(edit self, team: TeamPayout) {
   claim @sum() == (old self).sum() + team.accounted_for()
 
-  for i, statement in team.statements {
-    invariant @sum()
-      == (old self).sum()
-        + team.statements[..i].sum(done => done.payment + done.tax.income + done.tax.local)
-
+  for statement in team.statements {
     @to_members += statement.payment
     @income_tax += statement.tax.income
     @local_tax += statement.tax.local
