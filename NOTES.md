@@ -25,3 +25,15 @@ SPEC.md is a brief, so these were decided here. Each changes who gets money.
 5. Every player and coach gets one statement, with the share that their contract and games give them.
 6. Tax is withheld by the table of the person's own residence, and a missing table is never taken
    to mean no tax.
+
+## Other rules
+- In a split by percents or games, odd won go to the shares that lost most by rounding down, and
+  then to those listed first. The games pot counts as listed after the fixed shares.
+- A place past the end of `place_percents` has no prize, but a tie that spans the end shares equally.
+- A role is only a label, so a coach whose `games` isn't 0 shares in the games pot.
+- A team's name is unique in the standings, and a member's within the team. Names are compared, and
+  looked up, without regard to case or surrounding spaces. A residence must match its table exactly.
+- The same name in two teams is two people, who are taxed separately.
+- A member who is paid nothing still needs a withholding table, and still gets a statement.
+- A statement shows the team's figures, but names no teammate.
+- An unknown or repeated JSON field is refused.
