@@ -48,13 +48,28 @@ fn Command.output(self, input: [u8]) -> Text {
   }
 }
 
-fn main() -> u8 {
-  command = cli.read<Command>("payouts") catch e { return cli.report(e) }
-  input = command.read_input() catch e { return Exit.unreadable.report("{e}") }
-  output = command.output(input) catch e { return Exit.refused.report("{e}") }
-  io.with_stdout(add => add(output)) catch e {
-    return Exit.output_lost.report("output was lost: {e}")
+// Returns the exit code.
+fn Command.run(self) -> u8 {
+  // A script that pays from the output can trust the exit code, and a refusal prints nothing.
+  claim (result == 0) == (io.write_stdout returned _)
+  claim (result == 3) == (io.write_stdout failed _)
+  claim before io.write_stdout(printed) {
+    last Command.output returned text and printed == text.bytes
   }
 
+  claim io.write_stdout.calls.size <= 1
+  claim never uses Stdout except [io.write_stdout]
+
+  input = @read_input() catch e { return Exit.unreadable.report("{e}") }
+  output = @output(input) catch e { return Exit.refused.report("{e}") }
+
+  // With `io.with_stdout`, a closed pipe would end the program before it could say so.
+  io.write_stdout(output) catch e { return Exit.output_lost.report("output was lost: {e}") }
+
   0
+}
+
+fn main() -> u8 {
+  command = cli.read<Command>("payouts") catch e { return cli.report(e) }
+  command.run()
 }

@@ -1,6 +1,6 @@
 // These tests run the real main on a simulated machine.
 import json
-import server/scenarios { CommandResult, run_command }
+import server/scenarios { CommandResult, run_command, start_command }
 
 const example_bytes: [u8] = embed "../examples/final.json"
 
@@ -85,6 +85,19 @@ test "a missing file or a wrong command exits with 2" with scenarios {
     expect run_command("json x")
       == CommandResult { exit_code: 2, stderr: "payouts: \"x\": no such file or folder\n" }
     expect run_command("pay final.json").exit_code == 2
+  })
+}
+
+test "output that nobody reads is reported as lost, and exits with 3" with scenarios {
+  with_tool(() => {
+    for arguments in ["summary -", "statements -", "statement - Tigers Minh", "json -"] {
+      process = start_command(arguments, has_piped_output: true)
+      process.close_output()
+      process.type_text(example())
+      process.close_input()
+      expect process.wait_for_exit(1s) == 3
+      expect process.stderr().starts_with("payouts: output was lost: ")
+    }
   })
 }
 
