@@ -1,9 +1,11 @@
 // The library's entry point: `settle` takes a tournament from its pool to everyone's payment.
 import json { Json }
-import unicode
+import unicode { name_key }
 import ./money { Won }
 import ./placing { Placing, PlacingPayout }
 import ./prizes { Merchandise, PlacePercents, Pool }
+import ./roster { Member }
+import ./team { Team }
 import ./withholding { Tables }
 
 pub data Tournament {
@@ -72,11 +74,22 @@ pub spec fn is_payable(placing: Placing, ahead: [Placing], tables: Tables) -> Bo
     and placing.teams.all(team => team.members.all(member => tables.has(member.residence)))
 }
 
+pub spec fn all_teams(standings: [Placing]) -> [Team] {
+  standings.flat_map(placing => placing.teams)
+}
+
+// Says that no team is listed twice in the standings, and nobody twice in one team. Names that
+// differ only in case or surrounding spaces have the same key.
+pub spec fn has_distinct_names(teams: [Team]) -> Bool {
+  teams.all_distinct(team => name_key(team.name))
+    and every team in teams { team.members.all_distinct(member => name_key(member.name)) }
+}
+
 pub fn Tournament.settle(self) -> Settlement {
   // Nothing is refused without one of these reasons.
   claim succeeds
     == (Pool(@base_prize, @merchandise, @place_percents) returns _
-      and listed_twice(@standings) is none
+      and has_distinct_names(all_teams(@standings))
       and every i, placing in @standings { is_payable(placing, @standings[..i], @withholding) })
 
   claim if succeeds {
@@ -119,15 +132,39 @@ pub fn Tournament.settle(self) -> Settlement {
 
 // A row that was pasted twice would be paid twice, out of other people's money.
 fn listed_twice(standings: [Placing]) -> ListedTwice? {
+  claim (result is none) == has_distinct_names(all_teams(standings))
+
   var team_names = Set<Text>()
-  for placing in standings {
-    for team in placing.teams {
-      if not team_names.add(unicode.name_key(team.name)) { return :team(team.name) }
-      var names = Set<Text>()
-      for member in team.members {
-        if not names.add(unicode.name_key(member.name)) { return :member(team.name, member.name) }
-      }
+  for at, placing in standings {
+    invariant team_names.keys() == all_teams(standings[..at]).map(team => name_key(team.name))
+    invariant has_distinct_names(all_teams(standings[..at]))
+
+    spec ahead = all_teams(standings[..at])
+    prove all_teams(standings) == ahead + placing.teams + all_teams(standings[at + 1..])
+    prove all_teams(standings[..at + 1]) == ahead + placing.teams
+    for seat, team in placing.teams {
+      invariant team_names.keys()
+        == (ahead + placing.teams[..seat]).map(seen => name_key(seen.name))
+      invariant has_distinct_names(ahead + placing.teams[..seat])
+
+      prove all_teams(standings)[ahead.size + seat] == team
+      if not team_names.add(name_key(team.name)) { return :team(team.name) }
+      if repeated_member(team.members) is some(name) { return :member(team.name, name) }
     }
+  }
+
+  none
+}
+
+fn repeated_member(members: [Member]) -> Text? {
+  claim (result is none) == members.all_distinct(member => name_key(member.name))
+
+  var names = Set<Text>()
+  for i, member in members {
+    invariant names.keys() == members[..i].map(seen => name_key(seen.name))
+    invariant members[..i].all_distinct(seen => name_key(seen.name))
+
+    if not names.add(name_key(member.name)) { return member.name }
   }
 
   none

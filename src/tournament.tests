@@ -1,7 +1,5 @@
 import ./money { Percent }
-import ./roster { Member }
 import ./withholding { Bracket, Table }
-import ./team { Team }
 
 // Each pair is a place, and the number of teams that finished in it.
 fn final(places: [(Int, Size)]) -> Tournament {
@@ -83,4 +81,24 @@ test "a name may appear in two teams, but not twice in one" {
 
   event.standings[0].teams[1].members = [member, member]
   expect event.settle() fails ListedTwice.member("0-1", "김민준")
+}
+
+fn won_by(names: [Text]) -> Tournament {
+  var event = final([(1, 1)])
+  event.withholding["KR"] = Table { brackets: [Bracket { income_percent: 3 }] }
+  members = names.map(name => Member { name, role: :player, residence: "KR", games: 1 })
+  event.standings[0].teams[0].members = members
+  event
+}
+
+test "a member who's listed twice is refused, however the name is typed" {
+  wide_space = "\u{3000}"
+  as_separate_letters = "\u{1112}\u{1161}\u{1102}\u{1173}\u{11af}"
+  again = each("Dawn", "dawn ", " DAWN", "하늘{wide_space}", as_separate_letters)
+  expect listed_twice(won_by(["Dawn", "하늘", "Frost", again]).standings) == :member("0-0", again)
+}
+
+test "names that are only alike belong to different people" {
+  event = won_by(["Dawn", "Dawn2", "Da wn", "Dáwn", "하늘", "하늬"])
+  expect event.settle().placings[0].teams[0].statements.size == 6
 }
