@@ -37,6 +37,7 @@ pub fn split(amount: Won, weights: [Int]) -> List<Won> {
 // Returns one of `count` equal shares. Odd won go to the earliest positions.
 pub fn equal_share(amount: Won, count: Size, position: Size) -> Won {
   require position < count
+  claim is_proportional(result, amount, 1, count)
 
   amount / count + if position < amount % count { 1 } else { 0 }
 }

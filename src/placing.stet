@@ -12,11 +12,14 @@ pub data PlacingPayout { place: Int, combined_prize: Won, teams: List<TeamPayout
 
 pub spec fn PlacingPayout.accounted_for(self) -> Int { @teams.sum(team => team.accounted_for()) }
 
-// Says that the teams share the whole of the combined prize equally, to within one won.
+// Says that the teams share the whole of the combined prize equally, to within one won, and that
+// the odd won go to those listed first.
 pub spec fn PlacingPayout.is_shared_equally(self) -> Bool {
-  @teams.sum(team => team.prize) == @combined_prize and every a in @teams {
-    every b in @teams { a.prize - b.prize <= 1 }
-  }
+  @teams.sum(team => team.prize) == @combined_prize
+    and every a in @teams {
+      every b in @teams { a.prize - b.prize <= 1 }
+    }
+    and every i in 1..@teams.size { @teams[i - 1].prize >= @teams[i].prize }
 }
 
 // Says that each team's payout comes from its own terms, its part of the prize and the tables

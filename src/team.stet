@@ -55,6 +55,7 @@ pub spec fn is_statement_of(
 pub fn Team.pay(self, prize: Won, tables: Tables) -> TeamPayout {
   spec after_fine = max(prize - @fine, 0)
   claim fails == @members.any(member => not tables.has(member.residence))
+  claim if succeeds { result.name == @name }
   claim if succeeds { result.prize == prize and result.accounted_for() == prize }
 
   // The fine comes first, and then the organization's cut.
@@ -63,6 +64,13 @@ pub fn Team.pay(self, prize: Won, tables: Tables) -> TeamPayout {
       and result.fine_collected + result.fine_uncollected == @fine
       and result.organization_cut == after_fine * @organization_percent.units / whole
       and result.roster_total == after_fine - result.organization_cut
+  }
+
+  // The games pot is what the fixed shares leave. The arena keeps it only if nobody's games count.
+  spec has_games = @members.any(member => member.games > 0 and member.contract.game_percent > 0)
+  claim if succeeds {
+    result.games_pot == result.roster_total - result.statements.sum(each => each.share.fixed)
+      and result.unallocated == if has_games { 0 } else { result.games_pot }
   }
 
   // Everyone has one statement, with their own share, taxed by their own residence's table.

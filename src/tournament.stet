@@ -96,6 +96,7 @@ pub fn Tournament.settle(self) -> Settlement {
     result.pool == Pool(@base_prize, @merchandise, @place_percents)
   }
 
+  claim if succeeds { result.name == @name }
   claim if succeeds { result.accounted_for() == result.pool.total }
   claim if succeeds { result.placings.size == @standings.size }
   claim if succeeds {
