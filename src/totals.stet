@@ -1,6 +1,6 @@
 // Adds up where a settlement's money goes, for the arena to reconcile with its pool.
 import ./money { Won }
-import ./team { TeamPayout }
+import ./team { Statement, TeamPayout }
 import ./tournament { Settlement }
 
 pub data Totals {
@@ -20,8 +20,25 @@ pub spec fn Totals.sum(self) -> Int {
   @to_members + @to_organizations + @income_tax + @local_tax + @fines + @unallocated + @unawarded
 }
 
+pub spec fn over_teams(settlement: Settlement, amount: fn(TeamPayout) -> Int) -> Int {
+  settlement.placings.sum(placing => placing.teams.sum(amount))
+}
+
+pub spec fn over_members(settlement: Settlement, amount: fn(Statement) -> Int) -> Int {
+  over_teams(settlement, team => team.statements.sum(amount))
+}
+
 pub fn Totals.new(settlement: Settlement) -> Totals {
   claim result.sum() == settlement.accounted_for()
+
+  // Each kind of amount is counted in its own total.
+  claim result.to_members == over_members(settlement, statement => statement.payment)
+  claim result.to_organizations == over_teams(settlement, team => team.organization_cut)
+  claim result.income_tax == over_members(settlement, statement => statement.tax.income)
+  claim result.local_tax == over_members(settlement, statement => statement.tax.local)
+  claim result.fines == over_teams(settlement, team => team.fine_collected)
+  claim result.unallocated == over_teams(settlement, team => team.unallocated)
+  claim result.unawarded == settlement.unawarded
 
   var totals = Totals { unawarded: settlement.unawarded }
   for placing in settlement.placings {
