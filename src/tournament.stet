@@ -86,6 +86,9 @@ pub spec fn has_distinct_names(teams: [Team]) -> Bool {
 }
 
 pub fn Tournament.settle(self) -> Settlement {
+  claim never panics
+  claim terminates
+
   // Nothing is refused without one of these reasons.
   claim succeeds
     == (Pool(@base_prize, @merchandise, @place_percents) returns _
@@ -135,10 +138,14 @@ pub fn Tournament.settle(self) -> Settlement {
 fn listed_twice(standings: [Placing]) -> ListedTwice? {
   claim (result is none) == has_distinct_names(all_teams(standings))
 
+  // Their names all fitted in one Set, so counting the teams can't overflow.
+  claim if result is none { standings.sum(placing => placing.teams.size) <= 1 << 48 }
+
   var team_names = Set<Text>()
   for at, placing in standings {
     invariant team_names.keys() == all_teams(standings[..at]).map(team => name_key(team.name))
     invariant has_distinct_names(all_teams(standings[..at]))
+    invariant team_names.size == standings[..at].sum(done => done.teams.size)
 
     spec ahead = all_teams(standings[..at])
     prove all_teams(standings) == ahead + placing.teams + all_teams(standings[at + 1..])
