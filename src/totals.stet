@@ -29,7 +29,8 @@ pub spec fn over_members(settlement: Settlement, amount: fn(Statement) -> Int) -
 }
 
 pub fn Totals.new(settlement: Settlement) -> Totals {
-  claim result.sum() == settlement.accounted_for()
+  claim never panics
+  claim result.sum() == settlement.accounted_for() == settlement.pool.total
 
   // Each kind of amount is counted in its own total.
   claim result.to_members == over_members(settlement, statement => statement.payment)
@@ -54,6 +55,7 @@ pub fn Totals.new(settlement: Settlement) -> Totals {
 }
 
 fn Totals.add(edit self, team: TeamPayout) {
+  proved require @sum() + team.accounted_for() <= Int.max_value()
   claim @sum() == (old self).sum() + team.accounted_for()
 
   for statement in team.statements {

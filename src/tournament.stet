@@ -22,12 +22,15 @@ pub Tournament is Json
 // Unknown fields are refused, since a misspelled "fine" would otherwise be no fine at all.
 pub fn Tournament.from_json(source: [u8]) -> Tournament { json.decode_strict<Tournament>(source) }
 
-pub data Settlement {
-  name: Text,
-  pool: Pool,
-  placings: List<PlacingPayout>,
-  unawarded: Won,  // The prizes for places that no team occupies.
+pub type Settlement {
+  pub readonly name: Text,
+  pub readonly pool: Pool,
+  pub readonly placings: List<PlacingPayout>,
+  pub readonly unawarded: Won,  // The prizes for places that no team occupies.
 }
+  claim @accounted_for() == @pool.total
+
+pub Settlement is Json
 
 pub data WrongPlace { given: Int, expected: Int }
 
@@ -100,7 +103,6 @@ pub fn Tournament.settle(self) -> Settlement {
   }
 
   claim if succeeds { result.name == @name }
-  claim if succeeds { result.accounted_for() == result.pool.total }
   claim if succeeds { result.placings.size == @standings.size }
   claim if succeeds {
     every i, payout in result.placings {
