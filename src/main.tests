@@ -147,6 +147,30 @@ test "statement prints one person's statement" with scenarios {
   })
 }
 
+// Magpies were fined 15,000,000 won, which is more than their prize.
+const novas_statement = """
+  Seoul Winter Final: statement for Nova, in won
+  Magpies (tied for places 3-4), player, tax residence KR
+    Team prize                       14,000,000
+    Team fine                       -14,000,000
+    Organization's cut                        0
+    For players and coaches                   0
+    Your fixed share, 0%                      0
+    Your share for 5 games at 100%            0
+    Your share before tax                     0
+    Income tax withheld                       0
+    Local tax withheld                        0
+    Your payment                              0
+
+  """
+
+test "a statement shows only the part of a fine that was collected" with scenarios {
+  with_tool(() => {
+    expect run_command("statement final.json Magpies Nova")
+      == CommandResult { stdout: novas_statement }
+  })
+}
+
 test "statements prints one for everyone, even those who are paid nothing" with scenarios {
   with_tool(() => {
     printed = run_command("statements final.json").stdout

@@ -100,23 +100,38 @@ fn statement_page(
   team: TeamPayout,
   statement: Statement,
 ) -> Text {
-  Statement { member, share, tax, payment } = statement
+  member = statement.member
   finish = (if placing.teams.size == 1 { "place " } else { "tied for places " }) + places(placing)
-  games = Int(member.games).with_noun("game", "games")
   heading("{event}: statement for {member.name}, in won")
     + heading("{team.name} ({finish}), {member.role.name}, tax residence {member.residence}")
-    + amounts([
-      ("Team prize", team.prize),
-      ("Team fine", -team.fine_collected),
-      ("Organization's cut", -team.organization_cut),
-      ("For players and coaches", team.roster_total),
-      ("Your fixed share, {percent_text(member.contract.fixed_percent)}", share.fixed),
-      ("Your share for {games} at {percent_text(member.contract.game_percent)}", share.for_games),
-      ("Your share before tax", share.fixed + share.for_games),
-      ("Income tax withheld", -tax.income),
-      ("Local tax withheld", -tax.local),
-      ("Your payment", payment),
-    ])
+    + amounts(statement_lines(team, statement))
+}
+
+// Says that the last line is the total of those above it.
+spec fn adds_up(lines: [(Text, Int)]) -> Bool {
+  lines.last() is some((_, total)) and lines[..lines.size - 1].sum(((_, amount)) => amount) == total
+}
+
+fn statement_lines(team: TeamPayout, statement: Statement) -> List<(Text, Int)> {
+  // Someone who checks their statement with a calculator finds no won missing.
+  claim result.size == 10
+  claim adds_up(result[0..4]) and adds_up(result[4..7]) and adds_up(result[6..10])
+  claim result[0].1 == team.prize and result[9].1 == statement.payment
+
+  Statement { member, share, tax, payment } = statement
+  games = Int(member.games).with_noun("game", "games")
+  [
+    ("Team prize", team.prize),
+    ("Team fine", -team.fine_collected),
+    ("Organization's cut", -team.organization_cut),
+    ("For players and coaches", team.roster_total),
+    ("Your fixed share, {percent_text(member.contract.fixed_percent)}", share.fixed),
+    ("Your share for {games} at {percent_text(member.contract.game_percent)}", share.for_games),
+    ("Your share before tax", share.fixed + share.for_games),
+    ("Income tax withheld", -tax.income),
+    ("Local tax withheld", -tax.local),
+    ("Your payment", payment),
+  ]
 }
 
 // Names come from the input, and mustn't be able to forge a line or control the terminal.

@@ -1,5 +1,6 @@
 // Takes one team's prize through its fine, its organization's cut and withholding. Nothing here
 // can see another team.
+import json { Json }
 import ./money { Percent, Won, whole }
 import ./roster { Member, Roster, Share }
 import ./withholding { Tables, Tax }
@@ -7,19 +8,30 @@ import ./withholding { Tables, Tax }
 pub data Team { name: Text, fine: Won = 0, organization_percent: Percent, members: Roster }
 
 // What one person earns, and what they're paid after tax.
-pub data Statement { member: Member, share: Share, tax: Tax, payment: Won }
-
-pub data TeamPayout {
-  name: Text,
-  prize: Won,
-  fine_collected: Won,
-  fine_uncollected: Won,  // What the prize couldn't cover. It's no part of the pool.
-  organization_cut: Won,
-  roster_total: Won,  // What's left for the players and coaches.
-  games_pot: Won,     // The part of that which fixed shares leave.
-  unallocated: Won,   // The games pot if nobody's games count, and otherwise 0.
-  statements: List<Statement>,
+pub type Statement {
+  pub readonly member: Member,
+  pub readonly share: Share,
+  pub readonly tax: Tax,
+  pub readonly payment: Won,
 }
+  claim @payment + @tax.income + @tax.local == @share.fixed + @share.for_games <= Int.max_value()
+
+pub Statement is Json
+
+pub type TeamPayout {
+  pub readonly name: Text,
+  pub readonly prize: Won,
+  pub readonly fine_collected: Won,
+  pub readonly fine_uncollected: Won,  // What the prize couldn't cover. It's no part of the pool.
+  pub readonly organization_cut: Won,
+  pub readonly roster_total: Won,  // What's left for the players and coaches.
+  pub readonly games_pot: Won,     // The part of that which fixed shares leave.
+  pub readonly unallocated: Won,   // The games pot if nobody's games count, and otherwise 0.
+  pub readonly statements: List<Statement>,
+}
+  claim @roster_total == @prize - @fine_collected - @organization_cut
+
+pub TeamPayout is Json
 
 pub data UnknownResidence { team: Text, member: Text, residence: Text }
 
