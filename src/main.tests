@@ -180,6 +180,32 @@ test "statements prints one for everyone, even those who are paid nothing" with 
   })
 }
 
+test "everyone can look up their own statement, which names nobody else" with scenarios {
+  people = [
+    ("Tigers", "하늘"),
+    ("Tigers", "Echo"),
+    ("Tigers", "Minh"),
+    ("Tigers", "Park"),
+    ("Cranes", "Dawn"),
+    ("Cranes", "Frost"),
+    ("Foxes", "Bolt"),
+    ("Foxes", "Linh"),
+    ("Magpies", "Nova"),
+    ("Magpies", "Sage"),
+  ]
+
+  with_tool(() => {
+    var pages = List<Text>()
+    for (team, name) in people {
+      page = run_command("statement final.json {team} {name}").stdout
+      for (_, other) in people { expect page.contains(other) == (other == name) }
+      pages.push(page)
+    }
+
+    expect run_command("statements final.json") == CommandResult { stdout: pages.join("\n") }
+  })
+}
+
 test "a name can't add a line to a statement" with scenarios {
   with_tool(() => {
     input = example().replace("Minh", `Minh\n\u001b[2J`)

@@ -1,7 +1,7 @@
 // Writes a settlement out, for people and for other programs.
 import json { Json }
 import printf
-import unicode
+import unicode { name_key }
 import ./money { Percent }
 import ./placing { PlacingPayout }
 import ./team { Statement, TeamPayout }
@@ -80,18 +80,49 @@ pub fn all_statements(settlement: Settlement) -> Text {
   pages.join("\n")
 }
 
-// Returns none if there's no such team, or no such member in it.
+// Says that these are the names of the team and the member, but for case or surrounding spaces.
+pub spec fn is_named(
+  team: TeamPayout,
+  statement: Statement,
+  team_name: Str,
+  member_name: Str,
+) -> Bool {
+  name_key(team.name) == name_key(team_name)
+    and name_key(statement.member.name) == name_key(member_name)
+}
+
 pub fn statement_for(settlement: Settlement, team_name: Str, member_name: Str) -> Text? {
+  // Everyone can be found, and nobody is given someone else's statement.
+  claim (result is not none) == any placing in settlement.placings {
+    any team in placing.teams {
+      any statement in team.statements { is_named(team, statement, team_name, member_name) }
+    }
+  }
+
+  claim if result is some(page) {
+    any placing in settlement.placings {
+      any team in placing.teams {
+        any statement in team.statements {
+          is_named(team, statement, team_name, member_name)
+            and page == statement_page(settlement.name, placing, team, statement)
+        }
+      }
+    }
+  }
+
   for placing in settlement.placings {
-    team = placing.teams.first_where(each => is_same_name(each.name, team_name)) else continue
-    statement = try team.statements.first_where(each => is_same_name(each.member.name, member_name))
-    return statement_page(settlement.name, placing, team, statement)
+    for team in placing.teams {
+      if not is_same_name(team.name, team_name) { continue }
+      statement = team.statements.first_where(each => is_same_name(each.member.name, member_name))
+        else continue
+      return statement_page(settlement.name, placing, team, statement)
+    }
   }
 
   none
 }
 
-fn is_same_name(a: Str, b: Str) -> Bool { unicode.name_key(a) == unicode.name_key(b) }
+fn is_same_name(a: Str, b: Str) -> Bool { name_key(a) == name_key(b) }
 
 // A page is meant for one person, so it names no teammate and lists no teammate's payment.
 fn statement_page(
