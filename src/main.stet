@@ -1,4 +1,8 @@
 // The command that drives the library. It's the only module that reads or prints anything.
+
+// This covers the library's modules too, so every sum and index in them has to be proved safe.
+must only panic explicitly
+
 import cli
 import io
 import system

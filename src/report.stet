@@ -175,7 +175,7 @@ fn amounts(rows: [(Text, Int)]) -> Text {
 
 // The places that the teams occupy, such as 2 or 3-4.
 fn places(placing: PlacingPayout) -> Text {
-  last = placing.place + placing.teams.size - 1
+  last = i128(placing.place) + placing.teams.size - 1
   if last == placing.place { "{last}" } else { "{placing.place}-{last}" }
 }
 
