@@ -4,7 +4,6 @@ import json
 import os
 import random
 import subprocess
-from collections import Counter
 from fractions import Fraction
 from math import floor
 
@@ -35,7 +34,18 @@ def tax(table, column, gross):
     return exact // table["round_down_to"] * table["round_down_to"]
 
 
-def pay_team(team, prize, tables, totals):
+def pay_member(member, fixed, for_games, table):
+    gross = fixed + for_games
+    income, local = tax(table, "income_percent", gross), tax(table, "local_percent", gross)
+    return {
+        "member": member,
+        "share": {"fixed": fixed, "for_games": for_games},
+        "tax": {"income": income, "local": local},
+        "payment": gross - income - local,
+    }
+
+
+def pay_team(team, prize, tables):
     members = team["members"]
     fine = min(team["fine"], prize)
     cut = floor((prize - fine) * rate(team["organization_percent"]))
@@ -43,45 +53,75 @@ def pay_team(team, prize, tables, totals):
     *fixed, pot = apportion(prize - fine - cut, fixed_rates + [1 - sum(fixed_rates)])
     games = [member["games"] * rate(member["contract"]["game_percent"]) for member in members]
     for_games = apportion(pot, games) if any(games) else [0] * len(members)
-    totals.update(fines=fine, to_organizations=cut, unallocated=pot - sum(for_games))
-    for member, *shares in zip(members, fixed, for_games):
-        table, gross = tables[member["residence"]], sum(shares)
-        income, local = tax(table, "income_percent", gross), tax(table, "local_percent", gross)
-        totals.update(to_members=gross - income - local, income_tax=income, local_tax=local)
-        yield (team["name"], prize, member["name"], *shares, income, local, gross - income - local)
+    return {
+        "name": team["name"],
+        "prize": prize,
+        "fine_collected": fine,
+        "fine_uncollected": team["fine"] - fine,
+        "organization_cut": cut,
+        "roster_total": prize - fine - cut,
+        "games_pot": pot,
+        "unallocated": pot - sum(for_games),
+        "statements": [
+            pay_member(member, *shares, tables[member["residence"]])
+            for member, *shares in zip(members, fixed, for_games)
+        ],
+    }
 
 
 def settle(event):
-    merchandise = event["merchandise"]
-    pool = event["base_prize"] + floor(merchandise["sales"] * rate(merchandise["percent"]))
-    prizes = apportion(pool, [rate(percent) for percent in event["place_percents"]])
-    rows, totals = [], Counter()
+    from_merchandise = floor(event["merchandise"]["sales"] * rate(event["merchandise"]["percent"]))
+    total = event["base_prize"] + from_merchandise
+    prizes = apportion(total, [rate(percent) for percent in event["place_percents"]])
+    pool = {
+        "base_prize": event["base_prize"],
+        "from_merchandise": from_merchandise,
+        "total": total,
+        "place_prizes": prizes,
+    }
+    placings = []
     for placing in event["standings"]:
         count = len(placing["teams"])
-        occupied, prizes = prizes[:count], prizes[count:]
-        for team, prize in zip(placing["teams"], apportion(sum(occupied), [1] * count)):
-            rows += pay_team(team, prize, event["withholding"], totals)
-    totals.update(unawarded=sum(prizes))
-    return pool, rows, totals
+        combined, prizes = sum(prizes[:count]), prizes[count:]
+        teams = [
+            pay_team(team, prize, event["withholding"])
+            for team, prize in zip(placing["teams"], apportion(combined, [1] * count))
+        ]
+        placings.append({"place": placing["place"], "combined_prize": combined, "teams": teams})
+    return {"name": event["name"], "pool": pool, "placings": placings, "unawarded": sum(prizes)}
+
+
+def each_team(settlement):
+    return [(placing, team) for placing in settlement["placings"] for team in placing["teams"]]
+
+
+def add_up(settlement):
+    teams = [team for _, team in each_team(settlement)]
+    statements = [statement for team in teams for statement in team["statements"]]
+    return {
+        "to_members": sum(statement["payment"] for statement in statements),
+        "to_organizations": sum(team["organization_cut"] for team in teams),
+        "income_tax": sum(statement["tax"]["income"] for statement in statements),
+        "local_tax": sum(statement["tax"]["local"] for statement in statements),
+        "fines": sum(team["fine_collected"] for team in teams),
+        "unallocated": sum(team["unallocated"] for team in teams),
+        "unawarded": settlement["unawarded"],
+    }
+
+
+def run(event, command, *names):
+    return subprocess.run(
+        [os.environ["PROGRAM"], command, "-", *names],
+        input=json.dumps(event), stdout=subprocess.PIPE, text=True, check=True,
+    ).stdout
 
 
 def check(event):
-    run = subprocess.run(
-        [os.environ["PROGRAM"], "json", "-"],
-        input=json.dumps(event), stdout=subprocess.PIPE, text=True, check=True,
-    )
-    printed = json.loads(run.stdout)
-    printed_rows = [
-        (team["name"], team["prize"], each["member"]["name"], each["share"]["fixed"],
-         each["share"]["for_games"], each["tax"]["income"], each["tax"]["local"], each["payment"])
-        for placing in printed["settlement"]["placings"]
-        for team in placing["teams"]
-        for each in team["statements"]
-    ]
-    pool, rows, totals = settle(event)
-    assert printed_rows == rows, f"the statements differ for {event['name']}"
-    assert +Counter(printed["totals"]) == +totals, f"the totals differ for {event['name']}"
-    assert sum(printed["totals"].values()) == pool, f"{event['name']} doesn't add up"
+    name, settlement = event["name"], settle(event)
+    printed = json.loads(run(event, "json"))
+    assert printed["settlement"] == settlement, f"the settlement differs for {name}"
+    assert printed["totals"] == add_up(settlement), f"the totals differ for {name}"
+    assert sum(printed["totals"].values()) == settlement["pool"]["total"], f"{name} doesn't add up"
 
 
 def some_won(most=MAX_WON):
