@@ -3,6 +3,7 @@
 import json
 import os
 import random
+import re
 import subprocess
 from fractions import Fraction
 from math import floor
@@ -109,6 +110,75 @@ def add_up(settlement):
     }
 
 
+def row(*cells):
+    return [f"{cell:,}" if isinstance(cell, int) else cell for cell in cells]
+
+
+def places(placing):
+    first, count = placing["place"], len(placing["teams"])
+    return f"{first}" if count == 1 else f"{first}-{first + count - 1}"
+
+
+def percent_text(percent):
+    return f"{percent:.6f}".rstrip("0").rstrip(".") + "%"
+
+
+def statement_rows(event_name, placing, team, statement):
+    member, share = statement["member"], statement["share"]
+    finish = ("place " if len(placing["teams"]) == 1 else "tied for places ") + places(placing)
+    games = "1 game" if member["games"] == 1 else f"{member['games']:,} games"
+    fixed_percent = percent_text(member["contract"]["fixed_percent"])
+    game_percent = percent_text(member["contract"]["game_percent"])
+    return [
+        row(f"{event_name}: statement for {member['name']}, in won"),
+        row(f"{team['name']} ({finish}), {member['role']}, tax residence {member['residence']}"),
+        row("Team prize", team["prize"]),
+        row("Team fine", -team["fine_collected"]),
+        row("Organization's cut", -team["organization_cut"]),
+        row("For players and coaches", team["roster_total"]),
+        row(f"Your fixed share, {fixed_percent}", share["fixed"]),
+        row(f"Your share for {games} at {game_percent}", share["for_games"]),
+        row("Your share before tax", sum(share.values())),
+        row("Income tax withheld", -statement["tax"]["income"]),
+        row("Local tax withheld", -statement["tax"]["local"]),
+        row("Your payment", statement["payment"]),
+    ]
+
+
+def team_row(placing, team):
+    to_members = sum(sum(statement["share"].values()) for statement in team["statements"])
+    return row(
+        places(placing), team["name"], team["prize"], team["fine_collected"],
+        team["organization_cut"], to_members, team["unallocated"], team["fine_uncollected"],
+    )
+
+
+def summary_rows(settlement):
+    pool, totals = settlement["pool"], add_up(settlement)
+    return [
+        row(f"{settlement['name']}: prize payouts, in won"),
+        row("Base prize", pool["base_prize"]),
+        row("From merchandise", pool["from_merchandise"]),
+        row("Pool", pool["total"]),
+        row("Place", "Team", "Prize", "Fine", "Organization", "Members", "Unallocated",
+            "Uncollected fine"),
+        *(team_row(placing, team) for placing, team in each_team(settlement)),
+        row("Where the pool goes"),
+        row("Paid to players and coaches", totals["to_members"]),
+        row("Paid to organizations", totals["to_organizations"]),
+        row("Withheld: income tax", totals["income_tax"]),
+        row("Withheld: local tax", totals["local_tax"]),
+        row("Retained: fines", totals["fines"]),
+        row("Retained: unallocated games pots", totals["unallocated"]),
+        row("Retained: unawarded prizes", totals["unawarded"]),
+    ]
+
+
+def read_rows(report):
+    """Returns the cells of each line that isn't blank. Columns are at least two spaces apart."""
+    return [re.split(" {2,}", line.strip()) for line in report.splitlines() if line]
+
+
 def run(event, command, *names):
     return subprocess.run(
         [os.environ["PROGRAM"], command, "-", *names],
@@ -122,6 +192,22 @@ def check(event):
     assert printed["settlement"] == settlement, f"the settlement differs for {name}"
     assert printed["totals"] == add_up(settlement), f"the totals differ for {name}"
     assert sum(printed["totals"].values()) == settlement["pool"]["total"], f"{name} doesn't add up"
+
+    summary = read_rows(run(event, "summary"))
+    assert summary == summary_rows(settlement), f"the summary differs for {name}"
+
+    pages = {
+        (team["name"], statement["member"]["name"]): statement_rows(name, placing, team, statement)
+        for placing, team in each_team(settlement)
+        for statement in team["statements"]
+    }
+    all_rows = [cells for page in pages.values() for cells in page]
+    assert read_rows(run(event, "statements")) == all_rows, f"the statements differ for {name}"
+
+    # Every team has the same members' names, so a search of the wrong team finds the wrong person.
+    for person in random.Random(name).sample(list(pages), min(len(pages), 2)):
+        page = read_rows(run(event, "statement", *person))
+        assert page == pages[person], f"the statement of {person} differs for {name}"
 
 
 def some_won(most=MAX_WON):
@@ -152,7 +238,7 @@ def some_team(name, size):
             "name": f"member {i}",
             "role": rng.choice(["player", "substitute", "coach"]),
             "residence": rng.choice(["KR", "US"]),
-            "games": rng.choice([0, 3, 7, 2**32 - 1]),
+            "games": rng.choice([0, 1, 3, 7, 2**32 - 1]),
             "contract": {"fixed_percent": fixed, "game_percent": some_percent()},
         }
         for i, fixed in enumerate(percents_of_100(size + 1)[:size])
