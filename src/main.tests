@@ -38,6 +38,41 @@ test "a misspelled field is refused" with scenarios {
   })
 }
 
+test "a repeated field is refused" with scenarios {
+  with_tool(() => {
+    expect run_edited(`"fine": 3000000`, `"fine": 3000000, "fine": 0`)
+      == refusal(`"standings[1].teams[0].fine": appears twice`)
+  })
+}
+
+test "a required field that's left out is refused, and isn't taken to be 0" with scenarios {
+  tigers = "standings[0].teams[0]"
+  omissions: List<(Text, Text)> = [
+    (`"base_prize": 100000000,`, "base_prize"),
+    (`"sales": 48000012,`, "merchandise.sales"),
+    (`, "percent": 25`, "merchandise.percent"),
+    (`"place_percents": [50, 25, 15, 10],`, "place_percents"),
+    (`"income_percent": 3,`, "withholding.*.brackets[0].income_percent, line 7"),
+    (`"place": 1,`, "standings[0].place"),
+    (`"organization_percent": 20,`, "{tigers}.organization_percent"),
+    (`"residence": "US",`, "{tigers}.members[1].residence"),
+    (`, "games": 6`, "{tigers}.members[1].games"),
+  ]
+
+  with_tool(() => {
+    for (field, path) in omissions {
+      expect run_edited(field, "") == refusal("\"{path}\": is needed")
+    }
+  })
+}
+
+test "without merchandise, the pool is the base prize" with scenarios {
+  with_tool(() => {
+    run = run_edited(`"merchandise": { "sales": 48000012, "percent": 25 },`, "")
+    expect json.parse(run.stdout).at("settlement").at("pool").at("total").int() == 100_000_000
+  })
+}
+
 test "impossible amounts and percents are refused" with scenarios {
   with_tool(() => {
     expect run_edited("15000000", "-1")
@@ -46,6 +81,11 @@ test "impossible amounts and percents are refused" with scenarios {
     expect run_edited("100000000", "{Int.max_value()}")
       == refusal("the pool is more than 9,223,372,036,854,775,807 won")
     expect run_edited("25 }", "101 }") == refusal(`"merchandise.percent": must be from 0 to 100`)
+    expect run_edited("25 }", "-1 }") == refusal(`"merchandise.percent": must be from 0 to 100`)
+    expect run_edited("25 }", "25.0000001 }")
+      == refusal(`"merchandise.percent": must have at most 6 digits after the point`)
+    expect run_edited(`"games": 6`, `"games": -1`)
+      == refusal(`"standings[0].teams[0].members[1].games": must be 0 to 4294967295`)
     for percents in ["", "50, 49.999999", "50, 51"] {
       expect run_edited("50, 25, 15, 10", percents)
         == refusal(`"place_percents": must add up to 100`)
@@ -61,6 +101,8 @@ test "mistakes in the withholding tables are refused" with scenarios {
     bad_brackets = refusal(`"withholding.*.brackets, line 14": must start over 0 won, and rise`)
     expect run_edited(`"over": 3000000`, `"over": 0`) == bad_brackets
     expect run_edited(`{ "income_percent": 0 },`, "") == bad_brackets
+    expect run_edited(`"round_down_to": 10`, `"round_down_to": 0`)
+      == refusal(`"withholding.*.round_down_to, line 7": must be at least 1`)
     expect run_edited("0.3", "97.1")
       == refusal(`"withholding.*.brackets[0], line 7": the rates add up to more than 100`)
     expect run_edited(`"US": `, `"KR": `) == refusal(`"withholding.*, line 8": appears twice`)
@@ -210,6 +252,19 @@ test "a name can't add a line to a statement" with scenarios {
   with_tool(() => {
     input = example().replace("Minh", `Minh\n\u001b[2J`)
     expect run_command("statements -", input: input).stdout.contains("Minh\u{fffd}\u{fffd}[2J")
+  })
+}
+
+test "no text in the input can add a line to any output, or control the terminal" with scenarios {
+  with_tool(() => {
+    for command in ["summary", "statements", "json"] {
+      line_count = run_command("{command} final.json").stdout.count("\n")
+      for text in ["Seoul", "Tigers", "Minh", "VN"] {
+        input = example().replace(text, text + `\n\u001b[2J`)
+        printed = run_command("{command} -", input: input).stdout
+        expect (printed.count("\n"), printed.count("\u{1b}")) == (line_count, 0)
+      }
+    }
   })
 }
 
