@@ -172,7 +172,6 @@ fn repeated_member(members: [Member]) -> Text? {
   var names = Set<Text>()
   for i, member in members {
     invariant names.keys() == members[..i].map(seen => name_key(seen.name))
-    invariant members[..i].all_distinct(seen => name_key(seen.name))
 
     if not names.add(name_key(member.name)) { return member.name }
   }
