@@ -25,6 +25,9 @@ SPEC.md is a brief, so these were decided here. Each changes who gets money.
 5. Every player and coach gets one statement, with the share that their contract and games give them.
 6. Tax is withheld by the table of the person's own residence, and a missing table is never taken
    to mean no tax.
+7. Nobody is paid twice by one team, and no team is paid twice.
+8. A statement adds up, so its fine is only the part that was collected.
+9. The command never exits with 0 if a report was lost.
 
 ## Other rules
 - In a split by percents or games, odd won go to the shares that lost most by rounding down, and
@@ -37,3 +40,4 @@ SPEC.md is a brief, so these were decided here. Each changes who gets money.
 - A member who is paid nothing still needs a withholding table, and still gets a statement.
 - A statement shows the team's figures, but names no teammate.
 - An unknown or repeated JSON field is refused.
+- To look up a name that begins with a dash, put `--` before the names on the command line.

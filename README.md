@@ -27,7 +27,7 @@ One person's statement looks like this:
       Your payment                     4,154,400
 
 The command exits with 1 if it refuses the input or can't find the person, 2 for a wrong command
-line or an unreadable file, and 3 if its output was lost.
+line or an unreadable file, and 3 if its output was lost, as to a full disk or a closed pipe.
 
 ## The input
 
@@ -80,28 +80,53 @@ fn print_payments(source: [u8]) {
 ```
 
 A `Tournament` can also be built as a record, as in src/totals.tests. `settle` fails with
-`ListedTwice`, `PoolTooLarge`, `WrongPlace` or `UnknownResidence`. `totals.Totals(settlement)` adds
-up where the money goes, and src/report.stet writes what the command prints.
+`ListedTwice`, `PoolTooLarge`, `WrongPlace` or `UnknownResidence`. A settlement's fields are
+read-only. `totals.Totals(settlement)` adds up where the money goes, and src/report.stet writes what
+the command prints.
 
 ## What's proved, and what's tested
 
 Proved, for every settlement that `settle` returns:
 
-- Payments, withholding and retained amounts equal the pool exactly, and so do their totals.
-- Tied teams share exactly the prizes for the places that they occupy, equally to within one won.
-- One team's fine, cut or roster never changes another team's payout, down to each statement.
-- The pool, fines, cuts and taxes are exactly as described above. Each place's prize, fixed share
-  and part of a games pot is less than one won from its exact proportion.
+- Payments, withholding and retained amounts equal the pool exactly. So do their totals, and each
+  amount is counted in the right one.
+- Tied teams share exactly the prizes for the places that they occupy, equally to within one won,
+  and the odd won go to those listed first.
+- One team's fine, cut or roster never changes another team's payout, down to each statement, as long
+  as the input is still accepted.
+- The pool, fines, cuts, games pots and taxes are exactly as described above. Each place's prize,
+  fixed share and part of a games pot is less than one won from its exact proportion.
 - A fine takes no more than the prize, and tax no more than the share, so no payment is negative.
-- Every member has one statement, taxed by their own residence's table.
+- Every team has one payout, in its own name. Every member has one statement, taxed by their own
+  residence's table.
+- The amounts on a statement add up, from the team's prize to the members' part, and from the
+  person's shares to their payment.
+- A search by team and name finds everyone who has a statement, and never gives someone else's.
 
-It's also proved that `settle` refuses a pool that's too large, a wrong place and a residence with no
-table, and nothing else but a name that was found twice.
+Also proved:
 
-Only tested: finding repeated names, reading and writing JSON, the printed reports, which total each
-amount is counted in, who gets an odd won in a split, and that no calculation overflows.
-test/model.py compares the built command with a model in exact fractions, on 300 random tournaments
-and one of 16,384 teams with the largest pool.
+- `settle` refuses a pool that's too large, a wrong place, a residence with no table, a team that's
+  listed twice and a member who's listed twice in one team. It settles every other tournament.
+- `settle` always ends, and neither it nor `Totals` can panic. No calculation or index in src/ can go
+  out of range.
+- Given one of its four commands, the program exits with 0 exactly when its output was written, and
+  with 3 exactly when that failed. It prints nothing to standard output if it refuses the input.
+
+The proofs start from a `Tournament`, and stop before amounts become text. They assume that memory
+doesn't run out, and leave it to Stet's `unicode.name_key` to say which names are the same.
+
+Only tested:
+
+- Reading and writing JSON, and that Stet's libraries for JSON, tables and the command line don't
+  panic.
+- The summary, a statement's labels and layout, that `statements` prints everyone's, and that a
+  statement names no teammate.
+- That a name can't forge a line of output.
+- Which report a command prints, which mistake a refusal names, and the exit codes 1 and 2.
+- Who gets an odd won in a split by percents or games.
+
+test/model.py compares all four commands of the built program with a model in exact fractions, on
+300 random tournaments and one of 16,384 teams with the largest pool.
 
 Checked at run time: the ranges and sums under "The input". JSON that breaks one is refused with the
-field's path, and code that builds such a value panics.
+field's path, and a caller's code that builds such a value panics.
