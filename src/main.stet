@@ -1,13 +1,13 @@
 // The command that drives the library. It's the only module that reads or prints anything.
+// It imports the library by name, so it can do only what another project could.
 
 // This covers the library's modules too, so every sum and index in them has to be proved safe.
 must only panic explicitly
 
 import cli
 import io
+import payouts { Tournament }
 import system
-import ./report
-import ./tournament { Tournament }
 
 // Settles the tournament that a JSON file describes. Name - as the file to read standard input.
 type Command =
@@ -44,11 +44,11 @@ fn Command.read_input(self) -> List<u8> {
 fn Command.output(self, input: [u8]) -> Text {
   settlement = Tournament.from_json(input).settle()
   match self {
-    :summary(_) => report.summary(settlement)
-    :statements(_) => report.all_statements(settlement)
-    :statement(_, team, name) => report.statement_for(settlement, team, name)
+    :summary(_) => payouts.summary(settlement)
+    :statements(_) => payouts.all_statements(settlement)
+    :statement(_, team, name) => payouts.statement_for(settlement, team, name)
       else fail NoSuchMember { team, name }
-    :json(_) => report.as_json(settlement)
+    :json(_) => payouts.as_json(settlement)
   }
 }
 
