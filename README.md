@@ -64,10 +64,11 @@ open.
 
 ## Using the library
 
-Everything in src/ but main.stet is the library, which does no input or output. From a module there:
+[payouts.stet](payouts.stet) lists what the library offers. It does no input or output. In your own
+project, run `stet add DIR arena/payouts`, where DIR is this folder, and then:
 
 ```stet
-import ./tournament { Tournament }
+import arena/payouts { Tournament }
 
 fn print_payments(source: [u8]) {
   settlement = Tournament.from_json(source).settle()
@@ -81,8 +82,8 @@ fn print_payments(source: [u8]) {
 
 A `Tournament` can also be built as a record, as in src/totals.tests. `settle` fails with
 `ListedTwice`, `PoolTooLarge`, `WrongPlace` or `UnknownResidence`. A settlement's fields are
-read-only. `totals.Totals(settlement)` adds up where the money goes, and src/report.stet writes what
-the command prints.
+read-only. `Totals(settlement)` adds up where the money goes, and `summary`, `all_statements`,
+`statement_for` and `as_json` write what the command prints.
 
 ## What's proved, and what's tested
 

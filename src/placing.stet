@@ -31,7 +31,7 @@ pub spec fn PlacingPayout.pays_each_team(self, placing: Placing, tables: Tables)
   }
 }
 
-pub fn Placing.pay(self, combined_prize: Won, tables: Tables) -> PlacingPayout {
+internal fn Placing.pay(self, combined_prize: Won, tables: Tables) -> PlacingPayout {
   claim succeeds == @teams.all(team => team.members.all(member => tables.has(member.residence)))
   claim if succeeds { result.combined_prize == combined_prize }
   claim if succeeds { result.accounted_for() == combined_prize }

@@ -26,7 +26,7 @@ pub PoolTooLarge is Shown {
   fn text(self) -> Text { "the pool is more than {Int.max_value().with_commas()} won" }
 }
 
-pub fn Pool.new(base_prize: Won, merchandise: Merchandise, percents: PlacePercents) -> Pool {
+internal fn Pool.new(base_prize: Won, merchandise: Merchandise, percents: PlacePercents) -> Pool {
   spec exact_total = base_prize + merchandise.sales * merchandise.percent.units / whole
   claim fails == (exact_total > Int.max_value())
   claim if succeeds {

@@ -64,7 +64,7 @@ pub spec fn is_statement_of(
     and statement.tax == rates.tax_on(gross)
 }
 
-pub fn Team.pay(self, prize: Won, tables: Tables) -> TeamPayout {
+internal fn Team.pay(self, prize: Won, tables: Tables) -> TeamPayout {
   spec after_fine = max(prize - @fine, 0)
   claim fails == @members.any(member => not tables.has(member.residence))
   claim if succeeds { result.name == @name }

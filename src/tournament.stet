@@ -3,9 +3,9 @@ import json { Json }
 import unicode { name_key }
 import ./money { Won }
 import ./placing { Placing, PlacingPayout }
-import ./prizes { Merchandise, PlacePercents, Pool }
+import ./prizes { Merchandise, PlacePercents, Pool, PoolTooLarge }
 import ./roster { Member }
-import ./team { Team }
+import ./team { Team, UnknownResidence }
 import ./withholding { Tables }
 
 pub data Tournament {
@@ -20,7 +20,9 @@ pub data Tournament {
 pub Tournament is Json
 
 // Unknown fields are refused, since a misspelled "fine" would otherwise be no fine at all.
-pub fn Tournament.from_json(source: [u8]) -> Tournament { json.decode_strict<Tournament>(source) }
+pub fn Tournament.from_json(source: [u8]) -> Tournament fails json.Error {
+  json.decode_strict<Tournament>(source)
+}
 
 pub type Settlement {
   pub readonly name: Text,
@@ -88,7 +90,8 @@ pub spec fn has_distinct_names(teams: [Team]) -> Bool {
     and every team in teams { team.members.all_distinct(member => name_key(member.name)) }
 }
 
-pub fn Tournament.settle(self) -> Settlement {
+pub fn Tournament.settle(self) -> Settlement
+    fails ListedTwice | PoolTooLarge | WrongPlace | UnknownResidence {
   claim never panics
   claim terminates
 

@@ -26,17 +26,17 @@ pub type Tables = Map<Text, Table>
 pub data Tax { income: Won, local: Won }
 
 // How much of `gross` lies between a bracket's threshold and the next one's.
-pub spec fn Table.part_in_bracket(self, i: Int, gross: Int) -> Int {
+internal spec fn Table.part_in_bracket(self, i: Int, gross: Int) -> Int {
   bracket = @brackets.get(i) else return 0
   top = if @brackets.get(i + 1) is some(next) { min(gross, next.over) } else { gross }
   max(top - bracket.over, 0)
 }
 
 // Taxes before they're rounded, in won times `whole`.
-pub spec data ExactTax { income: Int, local: Int }
+internal spec data ExactTax { income: Int, local: Int }
 
 // What the brackets from `first` on take from `gross`.
-pub spec fn Table.exact_tax(self, gross: Int, first: Int) -> ExactTax {
+internal spec fn Table.exact_tax(self, gross: Int, first: Int) -> ExactTax {
   decreases @brackets.size - first
 
   bracket = @brackets.get(first) else return ExactTax { income: 0, local: 0 }
@@ -48,7 +48,7 @@ pub spec fn Table.exact_tax(self, gross: Int, first: Int) -> ExactTax {
   }
 }
 
-pub fn Table.tax_on(self, gross: Won) -> Tax {
+internal fn Table.tax_on(self, gross: Won) -> Tax {
   spec exact = @exact_tax(gross, 0)
   claim result.income == exact.income / whole / @round_down_to * @round_down_to
   claim result.local == exact.local / whole / @round_down_to * @round_down_to

@@ -1,5 +1,5 @@
 #!/bin/sh
-# Adds the library to a new project, and settles a tournament from there.
+# Adds the library to a new project, and runs the README's example from there.
 set -eu
 library=$(cd "$(dirname "$0")/.." && pwd)
 
@@ -8,13 +8,17 @@ cd arena
 stet add "$library" arena/payouts
 cp "$library/examples/final.json" src/
 
-cat > src/main.stet <<'STET'
-import arena/payouts { Totals, Tournament }
+sed -n '/^```stet$/,/^```$/p' "$library/README.md" | grep -v '^```' > src/main.stet
+cat >> src/main.stet <<'STET'
 
 const final: [u8] = embed "final.json"
 
-fn main() { Console.print("{Totals(Tournament.from_json(final).settle()).to_members}") }
+fn main() {
+  print_payments(final)
+  Console.print("In all: {payouts.Totals(Tournament.from_json(final).settle()).to_members}")
+}
 STET
 
 stet run > printed
-echo 69133083 | diff - printed
+grep -x 'Minh: 4154400' printed
+grep -x 'In all: 69133083' printed

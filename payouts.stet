@@ -1,0 +1,71 @@
+// Takes an esports prize pool through tied placings, fines, team contracts and withholding to each
+// player's payment. Build a `Tournament`, or read one with `from_json`, and call its `settle`.
+
+pub module
+
+must only panic explicitly
+
+import ./src/money
+import ./src/placing
+import ./src/prizes
+import ./src/report
+import ./src/roster
+import ./src/team
+import ./src/totals
+import ./src/tournament
+import ./src/withholding
+
+pub type Won = money.Won
+pub type Percent = money.Percent
+
+// What the arena supplies
+
+pub type Tournament = tournament.Tournament
+pub type Merchandise = prizes.Merchandise
+pub type PlacePercents = prizes.PlacePercents
+pub type Placing = placing.Placing
+pub type Teams = placing.Teams
+pub type Team = team.Team
+pub type Roster = roster.Roster
+pub type Member = roster.Member
+pub type Role = roster.Role
+pub type Contract = roster.Contract
+pub type Tables = withholding.Tables
+pub type Table = withholding.Table
+pub type Brackets = withholding.Brackets
+pub type Bracket = withholding.Bracket
+pub type RoundingUnit = withholding.RoundingUnit
+
+// Where the money goes
+
+pub type Settlement = tournament.Settlement
+pub type Pool = prizes.Pool
+pub type PlacingPayout = placing.PlacingPayout
+pub type TeamPayout = team.TeamPayout
+pub type Statement = team.Statement
+pub type Share = roster.Share
+pub type Tax = withholding.Tax
+pub type Totals = totals.Totals
+
+// Why a tournament is refused
+
+pub type ListedTwice = tournament.ListedTwice
+pub type PoolTooLarge = prizes.PoolTooLarge
+pub type WrongPlace = tournament.WrongPlace
+pub type UnknownResidence = team.UnknownResidence
+
+// Reports
+
+// The arena's view: where the pool came from, each team's part, and where all of it goes.
+pub fn summary(settlement: Settlement) -> Text { report.summary(settlement) }
+
+// Everyone's statements, with a blank line between them.
+pub fn all_statements(settlement: Settlement) -> Text { report.all_statements(settlement) }
+
+// One person's statement, or none if there's no such team or it has no such member.
+pub fn statement_for(settlement: Settlement, team_name: Str, member_name: Str) -> Text? {
+  report.statement_for(settlement, team_name, member_name)
+}
+
+// The whole settlement and its totals, for other programs.
+pub fn as_json(settlement: Settlement) -> Text { report.as_json(settlement) }
