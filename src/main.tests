@@ -305,3 +305,15 @@ test "summary shows what's retained after a forfeit, and for an empty place" wit
     expect printed.ends_with("games pots 11,200,000 Retained: unawarded prizes 5,600,000")
   })
 }
+
+test "an invisible character doesn't get anyone paid twice, or hide a statement" with scenarios {
+  with_tool(() => {
+    expect run_edited("Frost", `Dawn\u200b`) == refusal("Dawn\u{200b} is listed twice in Cranes")
+    expect run_edited("Foxes", `\ufeffCranes`)
+      == refusal("\u{feff}Cranes is listed twice in the standings")
+
+    pasted = example().replace("Minh", `Minh\u200b`)
+    expect run_command("statement - Tigers Minh", input: pasted)
+      == CommandResult { stdout: minhs_statement.replace("Minh", "Minh\u{200b}") }
+  })
+}
