@@ -1,4 +1,5 @@
 import ./money { Percent }
+import ./report
 import ./withholding { Bracket, Table }
 
 // Each pair is a place, and the number of teams that finished in it.
@@ -101,4 +102,36 @@ test "a member who's listed twice is refused, however the name is typed" {
 test "names that are only alike belong to different people" {
   event = won_by(["Dawn", "Dawn2", "Da wn", "Dáwn", "하늘", "하늬"])
   expect event.settle().placings[0].teams[0].statements.size == 6
+}
+
+fn chars_where(is_wanted: fn(Char) -> Bool) -> List<Char> {
+  var found = List<Char>()
+  for code in 0..=0x10ffff {
+    if Char.of(u32(code)) is some(char) and is_wanted(char) { found.push(char) }
+  }
+
+  found
+}
+
+const invisibles = chars_where(unicode.is_default_ignorable)
+const spaces = chars_where(char => char.is_space())
+
+fn expect_same_name(name: Str, twin: Str) {
+  expect won_by([name, twin]).settle() fails ListedTwice.member(_, _)
+  expect report.statement_for(won_by([twin]).settle(), "0-0", name) is not none
+
+  var event = final([(1, 2)])
+  event.standings[0].teams = [team_named(name), team_named(twin)]
+  expect event.settle() fails ListedTwice.team(_)
+}
+
+test "an invisible character anywhere makes no new name" (start: Text, end: Text, pick: u16) {
+  invisible = invisibles[pick % invisibles.size]
+  expect_same_name("{start}{end}A", "{start}{invisible}{end}A")
+  expect_same_name("A{start}{end}", "A{start}{invisible}{end}")
+}
+
+test "the kind and number of spaces make no new name" (start: Text, end: Text, pick: u8) {
+  gap = "{spaces[pick % spaces.size]}".repeat(each(1, 2))
+  expect_same_name("A{start} {end}", "A{start}{gap}{end}")
 }
