@@ -35,7 +35,8 @@ SPEC.md is a brief, so these were decided here. Each changes who gets money.
 - A place past the end of `place_percents` has no prize, but a tie that spans the end shares equally.
 - A role is only a label, so a coach whose `games` isn't 0 shares in the games pot.
 - A team's name is unique in the standings, and a member's within the team. Names are compared, and
-  looked up, without regard to case or surrounding spaces. A residence must match its table exactly.
+  looked up, without regard to case, invisible characters, surrounding spaces, or the kind or number
+  of spaces between words. A residence must match its table exactly.
 - The same name in two teams is two people, who are taxed separately.
 - A member who is paid nothing still needs a withholding table, and still gets a statement.
 - A statement shows the team's figures, but names no teammate.

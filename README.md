@@ -114,12 +114,13 @@ Also proved:
   with 3 exactly when that failed. It prints nothing to standard output if it refuses the input.
 
 The proofs start from a `Tournament`, and stop before amounts become text. They assume that memory
-doesn't run out, and leave it to Stet's `unicode.name_key` to say which names are the same.
+doesn't run out, and leave it to `names.key` to say which names are the same.
 
 Only tested:
 
 - Reading and writing JSON, and that Stet's libraries for JSON, tables and the command line don't
   panic.
+- Which names are the same.
 - The summary, a statement's labels and layout, that `statements` prints everyone's, and that a
   statement names no teammate.
 - That a name can't forge a line of output.

@@ -1,8 +1,9 @@
 // Writes a settlement out, for people and for other programs.
 import json { Json }
 import printf
-import unicode { name_key }
+import unicode
 import ./money { Percent }
+import ./names
 import ./placing { PlacingPayout }
 import ./team { Statement, TeamPayout }
 import ./totals { Totals }
@@ -80,15 +81,15 @@ pub fn all_statements(settlement: Settlement) -> Text {
   pages.join("\n")
 }
 
-// Says that these are the names of the team and the member, but for case or surrounding spaces.
+// Says that these are the names of the team and the member, however they're typed.
 pub spec fn is_named(
   team: TeamPayout,
   statement: Statement,
   team_name: Str,
   member_name: Str,
 ) -> Bool {
-  name_key(team.name) == name_key(team_name)
-    and name_key(statement.member.name) == name_key(member_name)
+  names.key(team.name) == names.key(team_name)
+    and names.key(statement.member.name) == names.key(member_name)
 }
 
 pub fn statement_for(settlement: Settlement, team_name: Str, member_name: Str) -> Text? {
@@ -122,7 +123,7 @@ pub fn statement_for(settlement: Settlement, team_name: Str, member_name: Str) -
   none
 }
 
-fn is_same_name(a: Str, b: Str) -> Bool { name_key(a) == name_key(b) }
+fn is_same_name(a: Str, b: Str) -> Bool { names.key(a) == names.key(b) }
 
 // A page is meant for one person, so it names no teammate and lists no teammate's payment.
 fn statement_page(

@@ -1,7 +1,7 @@
 // The library's entry point: `settle` takes a tournament from its pool to everyone's payment.
 import json { Json }
-import unicode { name_key }
 import ./money { Won }
+import ./names
 import ./placing { Placing, PlacingPayout }
 import ./prizes { Merchandise, PlacePercents, Pool, PoolTooLarge }
 import ./roster { Member }
@@ -83,11 +83,10 @@ pub spec fn all_teams(standings: [Placing]) -> [Team] {
   standings.flat_map(placing => placing.teams)
 }
 
-// Says that no team is listed twice in the standings, and nobody twice in one team. Names that
-// differ only in case or surrounding spaces have the same key.
+// Says that no team is listed twice in the standings, and nobody twice in one team.
 pub spec fn has_distinct_names(teams: [Team]) -> Bool {
-  teams.all_distinct(team => name_key(team.name))
-    and every team in teams { team.members.all_distinct(member => name_key(member.name)) }
+  teams.all_distinct(team => names.key(team.name))
+    and every team in teams { team.members.all_distinct(member => names.key(member.name)) }
 }
 
 pub fn Tournament.settle(self) -> Settlement
@@ -148,7 +147,7 @@ fn listed_twice(standings: [Placing]) -> ListedTwice? {
 
   var team_names = Set<Text>()
   for at, placing in standings {
-    invariant team_names.keys() == all_teams(standings[..at]).map(team => name_key(team.name))
+    invariant team_names.keys() == all_teams(standings[..at]).map(team => names.key(team.name))
     invariant has_distinct_names(all_teams(standings[..at]))
     invariant team_names.size == standings[..at].sum(done => done.teams.size)
 
@@ -157,11 +156,11 @@ fn listed_twice(standings: [Placing]) -> ListedTwice? {
     prove all_teams(standings[..at + 1]) == ahead + placing.teams
     for seat, team in placing.teams {
       invariant team_names.keys()
-        == (ahead + placing.teams[..seat]).map(seen => name_key(seen.name))
+        == (ahead + placing.teams[..seat]).map(seen => names.key(seen.name))
       invariant has_distinct_names(ahead + placing.teams[..seat])
 
       prove all_teams(standings)[ahead.size + seat] == team
-      if not team_names.add(name_key(team.name)) { return :team(team.name) }
+      if not team_names.add(names.key(team.name)) { return :team(team.name) }
       if repeated_member(team.members) is some(name) { return :member(team.name, name) }
     }
   }
@@ -170,13 +169,13 @@ fn listed_twice(standings: [Placing]) -> ListedTwice? {
 }
 
 fn repeated_member(members: [Member]) -> Text? {
-  claim (result is none) == members.all_distinct(member => name_key(member.name))
+  claim (result is none) == members.all_distinct(member => names.key(member.name))
 
-  var names = Set<Text>()
+  var member_names = Set<Text>()
   for i, member in members {
-    invariant names.keys() == members[..i].map(seen => name_key(seen.name))
+    invariant member_names.keys() == members[..i].map(seen => names.key(seen.name))
 
-    if not names.add(name_key(member.name)) { return member.name }
+    if not member_names.add(names.key(member.name)) { return member.name }
   }
 
   none

@@ -1,3 +1,4 @@
+import unicode
 import ./money { Percent }
 import ./report
 import ./withholding { Bracket, Table }

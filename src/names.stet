@@ -1,0 +1,9 @@
+// Says which names of teams and people are the same.
+import unicode
+
+// Two names have the same key if they differ only in case, in invisible characters, in spaces at
+// their ends, or in the kind or number of spaces between their words. Pasted names often do.
+pub fn key(name: Str) -> Text {
+  visible = Text.from_chars(name.char_list().filter(char => not unicode.is_default_ignorable(char)))
+  unicode.name_key(unicode.words(visible).join(" "))
+}
