@@ -317,3 +317,11 @@ test "an invisible character doesn't get anyone paid twice, or hide a statement"
       == CommandResult { stdout: minhs_statement.replace("Minh", "Minh\u{200b}") }
   })
 }
+
+test "a team or a member without a name is refused" with scenarios {
+  with_tool(() => {
+    expect run_edited("Frost", "")
+      == refusal(`"standings[1].teams[0].members[1].name": can't be blank`)
+    expect run_edited("Cranes", " ") == refusal(`"standings[1].teams[0].name": can't be blank`)
+  })
+}
