@@ -136,3 +136,22 @@ test "the kind and number of spaces make no new name" (start: Text, end: Text, p
   gap = "{spaces[pick % spaces.size]}".repeat(each(1, 2))
   expect_same_name("A{start} {end}", "A{start}{gap}{end}")
 }
+
+fn json_with(team: Str, member: Str) -> Text {
+  json.encode(won_by(["Dawn"]))
+    .replace(`"0-0"`, json.encode<Text>(team))
+    .replace(`"Dawn"`, json.encode<Text>(member))
+}
+
+test "a name is accepted only if some of it can be seen" (picks: List<(Bool, u16)>) {
+  blank = Text.from_chars(picks.map(((is_space, pick)) => {
+    if is_space { spaces[pick % spaces.size] } else { invisibles[pick % invisibles.size] }
+  }))
+
+  expect Tournament.from_json(json_with(blank, "Dawn")) fails json.Error { .. }
+  expect Tournament.from_json(json_with("Cranes", blank)) fails json.Error { .. }
+
+  name = blank + each("a", "하", "_")
+  team = Tournament.from_json(json_with(name, name)).settle().placings[0].teams[0]
+  expect (team.name, team.statements[0].member.name) == (name, name)
+}
