@@ -33,7 +33,8 @@ line or an unreadable file, and 3 if its output was lost, as to a full disk or a
 
 Start from [examples/final.json](examples/final.json), whose tax rates are only illustrations.
 Amounts are whole won, up to 2^63 - 1. Percents run from 0 to 100, with up to six decimal places.
-A field is required unless it has a default, in parentheses.
+A field is required unless it has a default, in parentheses. A team's or a member's name can't be
+blank.
 
 | Object | Fields |
 |-|-|
@@ -130,5 +131,5 @@ Only tested:
 test/model.py compares all four commands of the built program with a model in exact fractions, on
 300 random tournaments and one of 16,384 teams with the largest pool.
 
-Checked at run time: the ranges and sums under "The input". JSON that breaks one is refused with the
-field's path, and a caller's code that builds such a value panics.
+Checked at run time: the ranges, sums and names under "The input". JSON that breaks one is refused
+with the field's path, and a caller's code that builds such a value panics.

@@ -6,6 +6,7 @@ pub module
 must only panic explicitly
 
 import ./src/money
+import ./src/names
 import ./src/placing
 import ./src/prizes
 import ./src/report
@@ -17,6 +18,7 @@ import ./src/withholding
 
 pub type Won = money.Won
 pub type Percent = money.Percent
+pub type Name = names.Name
 
 // What the arena supplies
 

@@ -1,5 +1,8 @@
-// Says which names of teams and people are the same.
+// The names of teams and people, and which of them are the same.
 import unicode
+
+// Without a name, a statement wouldn't say whose money it is.
+pub type Name = Text where not key(it).is_empty(), "can't be blank"
 
 // Two names have the same key if they differ only in case, in invisible characters, in spaces at
 // their ends, or in the kind or number of spaces between their words. Pasted names often do.

@@ -1,5 +1,6 @@
 // Divides a team's money among its players and coaches, by their contracts and games.
 import ./money { Percent, Won, is_proportional, whole }
+import ./names { Name }
 
 // A role only appears on statements. It's the contract that decides the share.
 pub type Role = player | substitute | coach
@@ -12,7 +13,7 @@ pub data Contract {
 }
 
 pub data Member {
-  name: Text,
+  name: Name,
   role: Role,
   residence: Text,
   games: u32,

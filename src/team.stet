@@ -2,10 +2,11 @@
 // can see another team.
 import json { Json }
 import ./money { Percent, Won, whole }
+import ./names { Name }
 import ./roster { Member, Roster, Share }
 import ./withholding { Tables, Tax }
 
-pub data Team { name: Text, fine: Won = 0, organization_percent: Percent, members: Roster }
+pub data Team { name: Name, fine: Won = 0, organization_percent: Percent, members: Roster }
 
 // What one person earns, and what they're paid after tax.
 pub type Statement {
