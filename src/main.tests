@@ -325,3 +325,10 @@ test "a team or a member without a name is refused" with scenarios {
     expect run_edited("Cranes", " ") == refusal(`"standings[1].teams[0].name": can't be blank`)
   })
 }
+
+test "json escapes a line separator or a terminal's control code in a name" with scenarios {
+  with_tool(() => {
+    name = `Minh\u2028\u009b2J`
+    expect run_edited("Minh", name).stdout.contains(name)
+  })
+}
