@@ -1,0 +1,36 @@
+import ./placing { Placing }
+import ./roster { Member }
+import ./team { Team }
+import ./tournament { Tournament }
+import ./withholding { Bracket, Table }
+
+fn settlement_with_every_text(text: Str) -> Settlement {
+  member = Member { name: text, role: :player, residence: text, games: 1 }
+  team = Team { name: text, organization_percent: 0, members: [member] }
+  Tournament {
+    name: text,
+    base_prize: 1_000,
+    place_percents: [100],
+    withholding: Map.of_pairs([(text, Table { brackets: [Bracket { income_percent: 3 }] })]),
+    standings: [Placing { place: 1, teams: [team] }],
+  }.settle()
+}
+
+fn unsafe_chars_in_reports(text: Str) -> List<Char> {
+  settlement = settlement_with_every_text(text)
+  statement = statement_for(settlement, text, text) else panic("the member is in the team")
+  reports = summary(settlement) + all_statements(settlement) + statement + as_json(settlement)
+  reports.char_list().filter(char => char.is_unsafe_to_print())
+}
+
+test "no character adds a line or a control code to a report, or is changed by the JSON" {
+  own_line_ends = unsafe_chars_in_reports("A")
+  for start in 0..0x110000 by 0x100 {
+    codes = List.filled_by(0x100, i => u32(start + i))
+    text = "A" + Text.from_chars(codes.filter_map(code => Char.of(code)))
+    expect unsafe_chars_in_reports(text) == own_line_ends
+
+    settlement = settlement_with_every_text(text)
+    expect json.decode<Export>(as_json(settlement)).settlement == settlement
+  }
+}
