@@ -56,7 +56,10 @@ fn Command.output(self, input: [u8]) -> Text {
 fn Command.run(self) -> u8 {
   // A script that pays from the output can trust the exit code, and a refusal prints nothing.
   claim (result == 0) == (io.write_stdout returned _)
+  claim (result == 1) == (Command.output failed _)
+  claim (result == 2) == (Command.read_input failed _)
   claim (result == 3) == (io.write_stdout failed _)
+  claim result <= 3
   claim before io.write_stdout(printed) {
     last Command.output returned text and printed == text.bytes
   }
