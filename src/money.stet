@@ -14,6 +14,9 @@ pub fn percent_of(amount: Won, percent: Percent) -> Won {
   claim result == amount * percent.units / whole
   claim result <= amount
 
+  // The other claims share `whole` with the code, so this one checks its value.
+  claim if percent == 100 { result == amount }
+
   amount.mul_div(percent.units, whole, :floor) else never
 }
 
