@@ -147,6 +147,9 @@ fn statement_page(
   team: TeamPayout,
   statement: Statement,
 ) -> Text {
+  // The amounts on the page are this person's, and are the ones that were proved to add up.
+  claim result.ends_with(amounts(statement_lines(team, statement)))
+
   member = statement.member
   finish = (if placing.teams.size == 1 { "place " } else { "tied for places " }) + places(placing)
   heading("{event}: statement for {member.name}, in won")
