@@ -137,6 +137,11 @@ test "the kind and number of spaces make no new name" (start: Text, end: Text, p
   expect_same_name("A{start} {end}", "A{start}{gap}{end}")
 }
 
+test "one more letter anywhere makes a new name" (start: Text, end: Text) {
+  event = won_by(["A{start}{end}", "A{start}{each("x", "하", "2")}{end}"])
+  expect event.settle().placings[0].teams[0].statements.size == 2
+}
+
 fn json_with(team: Str, member: Str) -> Text {
   json.encode(won_by(["Dawn"]))
     .replace(`"0-0"`, json.encode<Text>(team))
