@@ -16,6 +16,11 @@ SPEC.md is a brief, so these were decided here. Each changes who gets money.
 - **What does a withholding table look like?** It has marginal brackets of income tax and local tax.
   It can't express a threshold above which the whole amount is taxed. Nothing is withheld from an
   organization's cut.
+- **Is a name enough to tell people apart?** It's all that the input has. So a coach of two teams is
+  taxed as two people, and gets a tax-free bracket twice. Names that only look alike, as with
+  full-width or Cyrillic letters, are two people too. An id for each person would settle both.
+- **Should unlikely input be refused?** It's settled as given. A lower place may have a larger
+  percent than a higher one, and a team may have no members, so that the arena keeps their part.
 
 ## Rules that must always hold
 1. Payments, withholding and retained amounts equal the pool exactly.
@@ -37,7 +42,6 @@ SPEC.md is a brief, so these were decided here. Each changes who gets money.
 - A team's name is unique in the standings, and a member's within the team. Names are compared, and
   looked up, without regard to case, invisible characters, surrounding spaces, or the kind or number
   of spaces between words. A residence must match its table exactly.
-- The same name in two teams is two people, who are taxed separately.
 - A member who is paid nothing still needs a withholding table, and still gets a statement.
 - A statement shows the team's figures, but names no teammate.
 - An unknown or repeated JSON field is refused.

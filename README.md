@@ -27,7 +27,7 @@ One person's statement looks like this:
       Your payment                     4,154,400
 
 The command exits with 1 if it refuses the input or can't find the person, 2 for a wrong command
-line or an unreadable file, and 3 if its output was lost, as to a full disk or a closed pipe.
+line or an unreadable file, and 3 if a report was lost, as to a full disk or a closed pipe.
 
 ## The input
 
@@ -112,7 +112,9 @@ Also proved:
 - `settle` always ends, and neither it nor `Totals` can panic. No calculation or index in src/ can go
   out of range.
 - Given one of its four commands, the program exits with 0 exactly when its output was written, and
-  with 3 exactly when that failed. It prints nothing to standard output if it refuses the input.
+  with 3 exactly when that failed. It exits with 2 exactly when it couldn't read the input, and with
+  1 exactly when it refused the input or didn't find the person. Then it prints nothing to standard
+  output.
 
 The proofs start from a `Tournament`, and stop before amounts become text. They assume that memory
 doesn't run out, and leave it to `names.key` to say which names are the same.
@@ -121,11 +123,12 @@ Only tested:
 
 - Reading and writing JSON, and that Stet's libraries for JSON, tables and the command line don't
   panic.
-- Which names are the same.
-- The summary, a statement's labels and layout, that `statements` prints everyone's, and that a
-  statement names no teammate.
-- That a name can't forge a line of output.
-- Which report a command prints, which mistake a refusal names, and the exit codes 1 and 2.
+- Which names are the same or blank, and that a table's brackets have to start from 0 won.
+- The summary, a statement's heading and layout, which of its amounts has which label, that
+  `statements` prints everyone's, and that a statement names no teammate.
+- That a name can't add a line to a report, or control the terminal.
+- That a command, or a function of payouts.stet, gives the report that was asked for.
+- Which mistake a refusal names, and the exit code for a wrong command line.
 - Who gets an odd won in a split by percents or games.
 
 test/model.py compares all four commands of the built program with a model in exact fractions, on
