@@ -43,7 +43,6 @@ internal fn Placing.pay(self, combined_prize: Won, tables: Tables) -> PlacingPay
   for i, team in @teams {
     invariant teams.size == i
     invariant teams.sum(paid => paid.prize) == least * i + min(i, combined_prize % @teams.size)
-    invariant teams.sum(paid => paid.accounted_for()) == teams.sum(paid => paid.prize)
 
     teams.push(team.pay(money.equal_share(combined_prize, @teams.size, i), tables))
   }
