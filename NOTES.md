@@ -1,27 +1,5 @@
 # Notes
 
-## Open questions
-SPEC.md is a brief, so these were decided here. Each changes who gets money.
-
-- **Who keeps a fine, and what if it's larger than the prize?** The arena keeps it, since sharing it
-  out would change what other teams receive. It takes at most the team's prize. The excess is
-  reported as uncollected, and is no part of the pool.
-- **What does a member's contract say?** It gives a fixed percent of what's left after the
-  organization's cut, a share by games played, or both. A substitute's games count in full unless
-  the contract gives a lower rate.
-- **Who gets money that nobody earned?** The arena retains the prizes of places that no team
-  occupies, and the games pot of a team in which nobody's games count, as after a forfeit.
-- **Should one team's invalid contract hold up the others?** It does: input with a mistake in it is
-  refused whole, so that nobody pays from half a settlement.
-- **What does a withholding table look like?** It has marginal brackets of income tax and local tax.
-  It can't express a threshold above which the whole amount is taxed. Nothing is withheld from an
-  organization's cut.
-- **Is a name enough to tell people apart?** It's all that the input has. So a coach of two teams is
-  taxed as two people, and gets a tax-free bracket twice. Names that only look alike, as with
-  full-width or Cyrillic letters, are two people too. An id for each person would settle both.
-- **Should unlikely input be refused?** It's settled as given. A lower place may have a larger
-  percent than a higher one, and a team may have no members, so that the arena keeps their part.
-
 ## Rules that must always hold
 1. Payments, withholding and retained amounts equal the pool exactly.
 2. Tied teams equally share the prizes for the places they occupy, to within one won.
@@ -32,9 +10,25 @@ SPEC.md is a brief, so these were decided here. Each changes who gets money.
    to mean no tax.
 7. Nobody is paid twice by one team, and no team is paid twice.
 8. A statement adds up, so its fine is only the part that was collected.
-9. The command never exits with 0 if a report was lost.
+9. The command exits with 3 if any of its output was lost, whether that was a report or the help.
+10. Nothing is withheld from a share at or under its table's threshold, and a larger share is taxed
+    exactly as if there were no threshold.
+11. No tournament is settled in which a place's percent is larger than the one before it, or a team
+    has no members.
 
 ## Other rules
+- The arena keeps a fine. The part that the prize can't cover is reported as uncollected, and is no
+  part of the pool.
+- A contract gives a fixed percent of what's left after the organization's cut, a share by games
+  played, or both. A substitute's games count in full unless the contract gives a lower rate.
+- The arena retains money that nobody earned: the prizes of places that no team occupies, and the
+  games pot of a team in which nobody's games count, as after a forfeit.
+- Input with a mistake in it is refused whole, even if the mistake is one team's. A refusal pays
+  nobody, so it changes nobody's amount.
+- Nothing is withheld from an organization's cut.
+- A name is enough, and there are no ids. Each team's payment to a person is taxed by itself, with
+  its own threshold and brackets.
+- Names have no limit on their length.
 - In a split by percents or games, odd won go to the shares that lost most by rounding down, and
   then to those listed first. The games pot counts as listed after the fixed shares.
 - A place past the end of `place_percents` has no prize, but a tie that spans the end shares equally.
