@@ -44,7 +44,7 @@ blank.
 | team | `name`, `fine` (0), `organization_percent`, `members` |
 | member | `name`, `role`, which is `player`, `substitute` or `coach`, `residence`, `games`, `contract` (its defaults) |
 | contract | `fixed_percent` (0), `game_percent` (100). A team's fixed percents add up to at most 100 |
-| table | `brackets`, rising from 0 won, `round_down_to` (1) |
+| table | `brackets`, rising from 0 won, `round_down_to` (1), and `tax_free_up_to` (0), its threshold |
 | bracket | `over` (0), `income_percent`, `local_percent` (0). Both rates apply to the share, so 3.3% is 3 and 0.3 |
 
 ## How the money moves
@@ -56,12 +56,21 @@ blank.
 4. The **organization's cut** is its percent of what's left, rounded down.
 5. Each member gets their **fixed percent** of the rest. What remains is the **games pot**, which is
    split in proportion to `games` times `game_percent`.
-6. **Tax** is withheld from each member's share by their residence's table. A bracket taxes only the
-   part of the share that lies in it, and each of the two taxes is rounded down to `round_down_to`.
+6. **Tax** is withheld from each member's share by their residence's table. Nothing is withheld from
+   a share of at most `tax_free_up_to`. A larger one is taxed whole, so one won more of share can
+   mean a smaller payment. A bracket taxes only the part of the share that lies in it, and each of
+   the two taxes is rounded down to `round_down_to`.
 
 The arena retains fines, the prizes for empty places (*unawarded*), and the games pot of a team in
-which nobody's games count (*unallocated*). [NOTES.md](NOTES.md) has the choices that the brief left
-open.
+which nobody's games count (*unallocated*). [NOTES.md](NOTES.md) has the rules that the brief
+doesn't give.
+
+People are known only by name, which has two limits:
+
+- Each team's payment to a person is taxed by itself, with its own threshold and brackets. A coach
+  of two teams is taxed on each share, and never on their sum.
+- Names that only look alike, as with full-width or Cyrillic letters, belong to different people or
+  teams, and both are paid.
 
 ## Using the library
 

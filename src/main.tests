@@ -111,6 +111,42 @@ test "mistakes in the withholding tables are refused" with scenarios {
   })
 }
 
+// Settles a tournament whose only player has the whole prize as their share.
+fn run_with_threshold(tax_free_up_to: Str, base_prize: Int) -> CommandResult {
+  input = """
+    \{ "name": "Final", "base_prize": {base_prize}, "place_percents": [100],
+      "withholding": \{ "KR": \{ "tax_free_up_to": {tax_free_up_to}, "brackets": [
+        \{ "income_percent": 10 }, \{ "over": 100000, "income_percent": 20 }
+      ] } },
+      "standings": [\{ "place": 1, "teams": [
+        \{ "name": "Cranes", "organization_percent": 0, "members": [
+          \{ "name": "Dawn", "role": "player", "residence": "KR", "games": 1 }
+        ] }
+      ] }] }
+    """
+  run_command("json -", input: input)
+}
+
+fn tax_and_payment(run: CommandResult) -> (Int?, Int?) {
+  printed = json.parse(run.stdout)
+  (printed.at("totals").at("income_tax").int(), printed.at("totals").at("to_members").int())
+}
+
+test "a threshold in the input spares a share, or leaves it to every bracket" with scenarios {
+  with_tool(() => {
+    expect tax_and_payment(run_with_threshold("150000", 150_000)) == (0, 150_000)
+    expect tax_and_payment(run_with_threshold("150000", 150_010)) == (20_002, 130_008)
+  })
+}
+
+test "a threshold that isn't an amount in whole won is refused" with scenarios {
+  path = `"withholding.*.tax_free_up_to, line 2"`
+  with_tool(() => {
+    expect run_with_threshold("-1", 150_000) == refusal("{path}: can't be negative")
+    expect run_with_threshold("0.5", 150_000) == refusal("{path}: must be a whole number")
+  })
+}
+
 test "mistakes in the standings are refused" with scenarios {
   with_tool(() => {
     expect run_edited(`"place": 3`, `"place": 4`)

@@ -99,6 +99,16 @@ internal fn Team.pay(self, prize: Won, tables: Tables) -> TeamPayout {
     }
   }
 
+  // Someone whose whole share is within their own table's threshold is paid all of it.
+  claim if succeeds {
+    every statement in result.statements {
+      earned = statement.share.fixed + statement.share.for_games
+      if tables.get(statement.member.residence) is some(own) and earned <= own.tax_free_up_to {
+        statement.payment == earned
+      }
+    }
+  }
+
   fine_collected = min(@fine, prize)
   organization_cut = money.percent_of(prize - fine_collected, @organization_percent)
   roster_total = prize - fine_collected - organization_cut

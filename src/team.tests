@@ -30,7 +30,7 @@ test "the fine comes first, then the cut, the shares and each person's tax" {
   expect (payout.fine_collected, payout.fine_uncollected) == (250_000, 0)
   expect (payout.organization_cut, payout.roster_total) == (250_000, 1_000_000)
   expect (payout.games_pot, payout.unallocated) == (900_000, 0)
-  expect payout.statements.map(each => (each.tax.income, each.tax.local, each.payment))
+  expect taxes_and_payments(payout)
     == [(18_000, 1_800, 580_200), (60_000, 6_000, 234_000), (3_000, 300, 96_700)]
 }
 
@@ -49,4 +49,49 @@ test "a residence with no table is refused, even if there's nothing to pay" {
     member: "Echo",
     residence: "us",
   }
+}
+
+const with_threshold: Tables = Map.of_pairs([
+  (
+    "KR",
+    Table {
+      brackets: [Bracket { income_percent: 4, local_percent: 0.4 }],
+      round_down_to: 10,
+      tax_free_up_to: 250_000,
+    },
+  ),
+  ("US", Table { brackets: [Bracket { income_percent: 20, local_percent: 2 }] }),
+])
+
+fn resident(name: Name, games: u32) -> Member {
+  Member { name, role: :player, residence: "KR", games }
+}
+
+fn taxes_and_payments(payout: TeamPayout) -> List<(Won, Won, Won)> {
+  payout.statements.map(each => (each.tax.income, each.tax.local, each.payment))
+}
+
+test "an odd won can take a share over the threshold, and make its payment smaller" {
+  members = List.filled_by(5, i => resident("Player {i}", 5))
+  payout = Team { name: "Cranes", organization_percent: 0, members }.pay(1_250_001, with_threshold)
+  expect payout.statements[0].share == Share { fixed: 0, for_games: 250_001 }
+  expect taxes_and_payments(payout)[0] == (10_000, 1_000, 239_001)
+  expect taxes_and_payments(payout)[each(1..5)] == (0, 0, 250_000)
+}
+
+fn cranes(frosts_residence: Str) -> Team {
+  dawn = Member { ..resident("Dawn", 1), contract: Contract { fixed_percent: 20 } }
+  frost = Member { ..resident("Frost", 1), residence: frosts_residence }
+  Team { name: "Cranes", fine: 75_000, organization_percent: 20, members: [dawn, frost] }
+}
+
+test "the threshold is for a person's two shares together, after the fine and the cut" {
+  payout = cranes("KR").pay(700_000, with_threshold)
+  expect payout.statements[0].share == Share { fixed: 100_000, for_games: 200_000 }
+  expect taxes_and_payments(payout) == [(12_000, 1_200, 286_800), (0, 0, 200_000)]
+}
+
+test "one residence's threshold doesn't spare a teammate who lives elsewhere" {
+  payout = cranes("US").pay(700_000, with_threshold)
+  expect taxes_and_payments(payout) == [(12_000, 1_200, 286_800), (40_000, 4_000, 156_000)]
 }

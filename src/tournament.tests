@@ -85,6 +85,22 @@ test "a name may appear in two teams, but not twice in one" {
   expect event.settle() fails ListedTwice.member("0-1", "김민준")
 }
 
+test "each team's payment to one person is taxed by itself, with its own threshold" {
+  park = Member { name: "Park", role: :coach, residence: "KR", games: 1 }
+  var event = final([(1, 2)])
+  event.withholding["KR"] = Table {
+    brackets: [Bracket { income_percent: 20 }],
+    tax_free_up_to: 375,
+  }
+
+  for edit team in event.standings[0].teams {
+    team.organization_percent = 0
+    team.members = [park]
+  }
+
+  expect event.settle().placings[0].teams.map(team => team.statements[0].payment) == [375, 375]
+}
+
 fn won_by(names: [Text]) -> Tournament {
   var event = final([(1, 1)])
   event.withholding["KR"] = Table { brackets: [Bracket { income_percent: 3 }] }

@@ -17,15 +17,20 @@ fn rises_from_zero(brackets: [Bracket]) -> Bool {
 
 pub type RoundingUnit = Int where 1 <= it, "must be at least 1"
 
-// Each tax is rounded down to a multiple of `round_down_to` won.
-pub data Table { brackets: Brackets, round_down_to: RoundingUnit = 1 }
+pub data Table {
+  brackets: Brackets,
+  // Each tax is rounded down to a multiple of this many won.
+  round_down_to: RoundingUnit = 1,
+  // The threshold. Nothing is withheld from a share of at most this, and a larger is taxed whole.
+  tax_free_up_to: Won = 0,
+}
 
 // The table for each tax residence.
 pub type Tables = Map<Text, Table>
 
 pub data Tax { income: Won, local: Won }
 
-// How much of `gross` lies between a bracket's threshold and the next one's.
+// How much of `gross` lies between a bracket's start and the next one's.
 internal spec fn Table.part_in_bracket(self, i: Int, gross: Int) -> Int {
   bracket = @brackets.get(i) else return 0
   top = if @brackets.get(i + 1) is some(next) { min(gross, next.over) } else { gross }
@@ -50,9 +55,16 @@ internal spec fn Table.exact_tax(self, gross: Int, first: Int) -> ExactTax {
 
 internal fn Table.tax_on(self, gross: Won) -> Tax {
   spec exact = @exact_tax(gross, 0)
-  claim result.income == exact.income / whole / @round_down_to * @round_down_to
-  claim result.local == exact.local / whole / @round_down_to * @round_down_to
+  claim if gross <= @tax_free_up_to {
+    result.income == 0 and result.local == 0
+  } else {
+    result.income == exact.income / whole / @round_down_to * @round_down_to
+      and result.local == exact.local / whole / @round_down_to * @round_down_to
+  }
+
   claim result.income + result.local <= gross
+
+  if gross <= @tax_free_up_to { return Tax { income: 0, local: 0 } }
 
   // The taxes are kept in won times `whole`, so that each is rounded once and not in every bracket.
   var income = i128(0), local = i128(0), untaxed = gross
@@ -75,3 +87,11 @@ internal fn Table.tax_on(self, gross: Won) -> Tax {
 }
 
 fn round_down(amount: Won, unit: RoundingUnit) -> Won { amount - amount % unit }
+
+// A threshold is no allowance: a share that's over it is taxed exactly as if there were none.
+pub proof fn threshold_spares_no_larger_share(rates: Table, gross: Won) {
+  require gross > rates.tax_free_up_to
+
+  claim rates.tax_on(gross)
+    == Table { brackets: rates.brackets, round_down_to: rates.round_down_to }.tax_on(gross)
+}

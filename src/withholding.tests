@@ -26,6 +26,19 @@ test "a bracket taxes only the part that's over its threshold" {
   expect rates.tax_on(300_000_100) == Tax { income: 60_000_030, local: 6_000_003 }
 }
 
+test "a share up to the table's threshold isn't taxed, and a larger one is taxed whole" {
+  rates = Table { ..flat(4, 0.4, 10), tax_free_up_to: 250_000 }
+  expect rates.tax_on(each(0, 249_999, 250_000)) == Tax { income: 0, local: 0 }
+  expect rates.tax_on(250_001) == Tax { income: 10_000, local: 1_000 }
+  expect rates.tax_on(1_000_000) == Tax { income: 40_000, local: 4_000 }
+}
+
+test "without a threshold even one won is taxed, and with the largest nothing is" {
+  most = Int.max_value()
+  expect flat(100, 0).tax_on(1) == Tax { income: 1, local: 0 }
+  expect Table { ..flat(50, 50), tax_free_up_to: most }.tax_on(most) == Tax { income: 0, local: 0 }
+}
+
 type HalfPercent = Percent where it <= 50
 data Step { width: u8, income: HalfPercent, local: HalfPercent }
 

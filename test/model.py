@@ -27,6 +27,8 @@ def apportion(amount, weights):
 
 
 def tax(table, column, gross):
+    if gross <= table.get("tax_free_up_to", 0):
+        return 0
     tops = [bracket["over"] for bracket in table["brackets"][1:]] + [gross]
     exact = sum(
         max(min(gross, top) - bracket["over"], 0) * rate(bracket[column])
@@ -247,13 +249,24 @@ def some_team(name, size):
     return {"name": name, "fine": fine, "organization_percent": some_percent(), "members": members}
 
 
+def add_thresholds(event):
+    """Gives about half of the tables a threshold, mostly within one won of a resident's share."""
+    statements = [each for _, team in each_team(settle(event)) for each in team["statements"]]
+    for residence, table in event["withholding"].items():
+        residents = [each for each in statements if each["member"]["residence"] == residence]
+        if residents and rng.choice([True, False]):
+            share = sum(rng.choice(residents)["share"].values())
+            near = [won for won in (share - 1, share, share + 1) if 0 <= won <= MAX_WON]
+            table["tax_free_up_to"] = rng.choice(near + [some_won()])
+
+
 def some_event(name, base_prize, tie_sizes, paid_places):
     standings, place = [], 1
     for count in tie_sizes:
         teams = [some_team(f"team {place + i}", rng.randrange(9)) for i in range(count)]
         standings.append({"place": place, "teams": teams})
         place += count
-    return {
+    event = {
         "name": name,
         "base_prize": base_prize,
         "merchandise": {"sales": some_won(MAX_WON - base_prize), "percent": some_percent()},
@@ -261,6 +274,8 @@ def some_event(name, base_prize, tie_sizes, paid_places):
         "withholding": {"KR": some_table(), "US": some_table()},
         "standings": standings,
     }
+    add_thresholds(event)
+    return event
 
 
 for number in range(300):
