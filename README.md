@@ -38,7 +38,7 @@ blank.
 
 | Object | Fields |
 |-|-|
-| tournament | `name`, `base_prize`, `merchandise` (none), `place_percents`, which add up to 100, `withholding`, a table for each residence, and `standings`, a list of placings from first to last |
+| tournament | `name`, `base_prize`, `merchandise` (none), `place_percents`, which add up to 100 and never rise from one place to the next, `withholding`, a table for each residence, and `standings`, a list of placings from first to last |
 | merchandise | `sales`, and the `percent` of them that joins the pool |
 | placing | `place`, and its `teams`, of which there are several in a tie. After two teams tie in place 3, the next place is 5 |
 | team | `name`, `fine` (0), `organization_percent`, `members` |

@@ -96,6 +96,28 @@ test "impossible amounts and percents are refused" with scenarios {
   })
 }
 
+test "a place's percent that's larger than the one before it is refused" with scenarios {
+  with_tool(() => {
+    for percents in [
+      "25, 50, 15, 10",
+      "50, 0, 50",
+      "50, 24.999999, 25.000001",
+      "50, 25, 15, 4, 6",
+    ] {
+      expect run_edited("50, 25, 15, 10", percents)
+        == refusal(`"place_percents": a percent can't be larger than the one before it`)
+    }
+  })
+}
+
+test "places may have equal percents" with scenarios {
+  with_tool(() => {
+    printed = json.parse(run_edited("50, 25, 15, 10", "40, 40, 20, 0").stdout)
+    prizes = printed.at("settlement").at("pool").at("place_prizes")
+    expect List.filled_by(4, i => prizes.item(i).int()) == [44_800_001, 44_800_001, 22_400_001, 0]
+  })
+}
+
 test "mistakes in the withholding tables are refused" with scenarios {
   with_tool(() => {
     bad_brackets = refusal(`"withholding.*.brackets, line 14": must start over 0 won, and rise`)

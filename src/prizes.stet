@@ -5,9 +5,15 @@ import ./money { Percent, Won, is_proportional, whole }
 // `percent` of the sales goes into the pool.
 pub data Merchandise { sales: Won, percent: Percent }
 
-// Each place's percent of the pool, starting with first place.
+// Each place's percent of the pool, starting with first place. If two were swapped by mistake, a
+// team would win more than one that beat it.
 pub type PlacePercents = List<Percent>
-  where it.sum(percent => i128(percent.units)) == whole, "must add up to 100"
+  where it.sum(percent => i128(percent.units)) == whole, "must add up to 100",
+    never_rises(it), "a percent can't be larger than the one before it"
+
+fn never_rises(percents: [Percent]) -> Bool {
+  every i in 1..percents.size { percents[i] <= percents[i - 1] }
+}
 
 pub type Pool {
   pub readonly base_prize: Won,
@@ -38,6 +44,11 @@ internal fn Pool.new(base_prize: Won, merchandise: Merchandise, percents: PlaceP
     every i, prize in result.place_prizes {
       is_proportional(prize, result.total, percents[i].units, whole)
     }
+  }
+
+  // No place wins more than the one above it, unless by an odd won. Only a test rules that out.
+  claim if succeeds {
+    every i in 1..percents.size { result.place_prizes[i] <= result.place_prizes[i - 1] + 1 }
   }
 
   from_merchandise = money.percent_of(merchandise.sales, merchandise.percent)

@@ -23,3 +23,22 @@ test "a pool that's too large to count is refused" {
   expect Pool(most - 1, one_won, [100]).place_prizes == [most]
   expect Pool(most, one_won, [100]) fails PoolTooLarge {}
 }
+
+type Cut = Int where 0 <= it <= 100
+
+// Cuts 100% into pieces, and returns them from the largest to the smallest.
+fn falling_percents(cuts: [Cut]) -> List<Percent> {
+  ends = [Cut(0)] + cuts.sorted() + [Cut(100)]
+  List.filled_by(cuts.size + 1, i => Percent(ends[i + 1] - ends[i])).sorted().reversed()
+}
+
+test "no place wins even one won more than a higher one" (total: Won, cuts: List<Cut>) {
+  expect Pool(total, no_sales, falling_percents(cuts)).place_prizes.reversed().is_sorted()
+}
+
+test "two percents that were swapped are refused, unless equal" (cuts: List<Cut>, a: u8, b: u8) {
+  var percents = falling_percents(cuts)
+  (first, second) = (a % percents.size, b % percents.size)
+  percents.swap(first, second)
+  expect (PlacePercents.of(percents) is none) == (percents[first] != percents[second])
+}

@@ -270,7 +270,7 @@ def some_event(name, base_prize, tie_sizes, paid_places):
         "name": name,
         "base_prize": base_prize,
         "merchandise": {"sales": some_won(MAX_WON - base_prize), "percent": some_percent()},
-        "place_percents": percents_of_100(paid_places),
+        "place_percents": sorted(percents_of_100(paid_places), reverse=True),
         "withholding": {"KR": some_table(), "US": some_table()},
         "standings": standings,
     }
