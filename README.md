@@ -41,7 +41,7 @@ blank.
 | tournament | `name`, `base_prize`, `merchandise` (none), `place_percents`, which add up to 100 and never rise from one place to the next, `withholding`, a table for each residence, and `standings`, a list of placings from first to last |
 | merchandise | `sales`, and the `percent` of them that joins the pool |
 | placing | `place`, and its `teams`, of which there are several in a tie. After two teams tie in place 3, the next place is 5 |
-| team | `name`, `fine` (0), `organization_percent`, `members` |
+| team | `name`, `fine` (0), `organization_percent`, `members`, of which there's at least one |
 | member | `name`, `role`, which is `player`, `substitute` or `coach`, `residence`, `games`, `contract` (its defaults) |
 | contract | `fixed_percent` (0), `game_percent` (100). A team's fixed percents add up to at most 100 |
 | table | `brackets`, rising from 0 won, `round_down_to` (1), and `tax_free_up_to` (0), its threshold |

@@ -180,6 +180,37 @@ test "mistakes in the standings are refused" with scenarios {
   })
 }
 
+// The example, with an empty list for one team's members.
+fn example_without_members(team: Str) -> Text {
+  text = example()
+  (_, some(from_team)) = text.cut_text(team) else panic("the team is in the example")
+  (_, some(from_members)) = from_team.cut('[') else panic("the team has members")
+  text.replace(from_members.cut(']').0, "")
+}
+
+test "a team with no members is refused, even if nothing is left for them" with scenarios {
+  with_tool(() => {
+    no_tigers = example_without_members("Tigers")
+    whole_cut = no_tigers.replace(`"organization_percent": 20`, `"organization_percent": 100`)
+    for input in [no_tigers, whole_cut] {
+      expect run_command("json -", input: input)
+        == refusal(`"standings[0].teams[0].members": needs at least one member`)
+    }
+
+    expect run_command("json -", input: example_without_members("Magpies"))
+      == refusal(`"standings[2].teams[1].members": needs at least one member`)
+  })
+}
+
+test "a team whose members played no games is settled" with scenarios {
+  with_tool(() => {
+    var event = Tournament.from_json(example())
+    for edit tiger in event.standings[0].teams[0].members { tiger.games = 0 }
+    printed = json.parse(run_command("json -", input: json.encode(event)).stdout)
+    expect printed.at("totals").at("unallocated").int() == 40_320_002
+  })
+}
+
 test "a missing file or a wrong command exits with 2" with scenarios {
   with_tool(() => {
     expect run_command("json x")

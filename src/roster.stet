@@ -20,8 +20,10 @@ pub data Member {
   contract: Contract = Contract {},
 }
 
+// If a team's members were left out by mistake, the arena would keep their money.
 pub type Roster = List<Member>
-  where fixed_units(it) <= whole, "the fixed percents add up to more than 100"
+  where it.size > 0, "needs at least one member",
+    fixed_units(it) <= whole, "the fixed percents add up to more than 100"
 
 fn fixed_units(members: [Member]) -> i128 {
   members.sum(member => i128(member.contract.fixed_percent.units))

@@ -30,7 +30,7 @@ test "the games pot is unallocated if nobody's games count" {
   members: Roster = [member(0, fixed_percent: 10), member(0), member(3, game_percent: 0)]
   expect totals(1_000, members) == [100, 0, 0]
   expect divide(1_000, members).unallocated == 900
-  expect divide(1_000, []).unallocated == 1_000
+  expect divide(1_000, [member(0)]).unallocated == 1_000
 }
 
 test "the largest amount, with the most games" {

@@ -1,3 +1,5 @@
+import sim
+import tasks { StopReport }
 import unicode
 import ./money { Percent }
 import ./report
@@ -9,7 +11,7 @@ fn final(places: [(Int, Size)]) -> Tournament {
     name: "Final",
     base_prize: 1_000,
     place_percents: [50, 25, 15, 10],
-    withholding: Map(),
+    withholding: Map.of_pairs([("KR", Table { brackets: [Bracket { income_percent: 3 }] })]),
     standings: List.filled_by(places.size, row => Placing {
       place: places[row].0,
       teams: List.filled_by(places[row].1, seat => team_named("{row}-{seat}")),
@@ -17,7 +19,11 @@ fn final(places: [(Int, Size)]) -> Tournament {
   }
 }
 
-fn team_named(name: Str) -> Team { Team { name, organization_percent: 100, members: [] } }
+fn player(name: Str) -> Member { Member { name, role: :player, residence: "KR", games: 1 } }
+
+fn team_named(name: Str) -> Team {
+  Team { name, organization_percent: 100, members: [player("Dawn")] }
+}
 
 fn team_prizes(places: [(Int, Size)]) -> List<Won> {
   final(places).settle().placings.flat_map(placing => placing.teams.map(team => team.prize))
@@ -50,6 +56,24 @@ test "places that overlap, leave a gap or are out of order are refused" {
   expect final([(2, 1), (1, 1)]).settle() fails WrongPlace { given: 2, expected: 1 }
 }
 
+// Settles a tournament that a caller has changed after building it.
+fn settle_with(percents: List<Percent>, members: List<Member>) -> Settlement {
+  tasks.isolated(() => {
+    var event = final([(1, 1)])
+    event.place_percents = percents
+    event.standings[0].teams[0].members = members
+    event.settle()
+  })
+}
+
+test "a caller's code can't settle rising percents, or a team with no members" {
+  expect settle_with([60, 40], [player("Dawn")]).unawarded == 400
+
+  sim.allow_panics(2)
+  expect settle_with([40, 60], [player("Dawn")]) fails StopReport { reason: :panic, .. }
+  expect settle_with([60, 40], []) fails StopReport { reason: :panic, .. }
+}
+
 test "one team's terms change no other team's payout" (fine: Won, cut: Percent, member: Member) {
   var event = final([(1, 1), (2, 3), (5, 1)])
   event.withholding[member.residence] = Table { brackets: [Bracket { income_percent: 20 }] }
@@ -77,7 +101,6 @@ test "a team that's listed twice is refused, however it's typed" {
 test "a name may appear in two teams, but not twice in one" {
   member = Member { name: "김민준", role: :player, residence: "KR", games: 1 }
   var event = final([(1, 2)])
-  event.withholding["KR"] = Table { brackets: [Bracket { income_percent: 3 }] }
   for edit team in event.standings[0].teams { team.members = [member] }
   expect event.settle().placings[0].teams.map(team => team.statements.size) == [1, 1]
 
@@ -103,9 +126,7 @@ test "each team's payment to one person is taxed by itself, with its own thresho
 
 fn won_by(names: [Text]) -> Tournament {
   var event = final([(1, 1)])
-  event.withholding["KR"] = Table { brackets: [Bracket { income_percent: 3 }] }
-  members = names.map(name => Member { name, role: :player, residence: "KR", games: 1 })
-  event.standings[0].teams[0].members = members
+  event.standings[0].teams[0].members = names.map(name => player(name))
   event
 }
 

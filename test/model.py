@@ -263,7 +263,7 @@ def add_thresholds(event):
 def some_event(name, base_prize, tie_sizes, paid_places):
     standings, place = [], 1
     for count in tie_sizes:
-        teams = [some_team(f"team {place + i}", rng.randrange(9)) for i in range(count)]
+        teams = [some_team(f"team {place + i}", rng.randint(1, 8)) for i in range(count)]
         standings.append({"place": place, "teams": teams})
         place += count
     event = {
