@@ -232,6 +232,29 @@ test "output that nobody reads is reported as lost, and exits with 3" with scena
   })
 }
 
+const help = """
+  usage: payouts COMMAND
+  Settles the tournament that a JSON file describes. Name - as the file to read standard input.
+    summary FILE              print the pool, and where it goes
+    statements FILE           print everyone's statement
+    statement FILE TEAM NAME  print one person's statement
+    json FILE                 print the whole settlement as JSON
+    -h, --help
+
+  """
+
+test "the help is printed, and exits with 0" with scenarios {
+  with_tool(() => {
+    for arguments in ["--help", "-h", "help"] {
+      expect run_command(arguments) == CommandResult { stdout: help }
+    }
+
+    expect run_command("json --help") == CommandResult {
+      stdout: "usage: payouts json FILE\nprint the whole settlement as JSON\n  -h, --help\n",
+    }
+  })
+}
+
 // Minh's 4 games count as 2 of the team's 18, and the first 3,000,000 won aren't taxed.
 const minhs_statement = """
   Seoul Winter Final: statement for Minh, in won
