@@ -8,6 +8,7 @@ import cli
 import io
 import payouts { Tournament }
 import system
+import tasks
 
 // Settles the tournament that a JSON file describes. Name - as the file to read standard input.
 type Command =
@@ -77,6 +78,18 @@ fn Command.run(self) -> u8 {
 }
 
 fn main() -> u8 {
+  // Whatever the command line, the exit code says whether the output was written or lost.
+  claim (result == 0) == (io.write_stdout returned _)
+  claim (result == 3) == (io.write_stdout failed _)
+  claim after cli.read<Command>(_, _, _, _, _) failed cli.Error { reason: :help, .. } {
+    io.write_stdout called
+  }
+
+  // Nothing prints or ends the program in another way, as `cli` would if the help were left to it.
+  claim never uses Stdout except [io.write_stdout, Console.line]
+  claim Console.line never called
+  claim tasks.Exit.quit never called
+
   command = cli.read<Command>("payouts") catch e { return cli.report(e) }
   command.run()
 }

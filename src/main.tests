@@ -255,6 +255,19 @@ test "the help is printed, and exits with 0" with scenarios {
   })
 }
 
+test "any help that nobody reads is reported as lost, and exits with 3" with scenarios {
+  with_tool(() => {
+    for command in ["", "summary", "statements", "statement", "json"] {
+      for arguments in ["{command} --help", "{command} -h", "help {command}"] {
+        process = start_command(arguments, has_piped_output: true)
+        process.close_output()
+        expect process.wait_for_exit(1s) == 3
+        expect process.stderr().starts_with("payouts: output was lost: ")
+      }
+    }
+  })
+}
+
 // Minh's 4 games count as 2 of the team's 18, and the first 3,000,000 won aren't taxed.
 const minhs_statement = """
   Seoul Winter Final: statement for Minh, in won
