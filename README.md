@@ -27,7 +27,7 @@ One person's statement looks like this:
       Your payment                     4,154,400
 
 The command exits with 1 if it refuses the input or can't find the person, 2 for a wrong command
-line or an unreadable file, and 3 if a report was lost, as to a full disk or a closed pipe.
+line or an unreadable file, and 3 if any of its output was lost, as to a full disk or a closed pipe.
 
 ## The input
 

@@ -70,7 +70,11 @@ fn Command.run(self) -> u8 {
 
   input = @read_input() catch e { return Exit.unreadable.report("{e}") }
   output = @output(input) catch e { return Exit.refused.report("{e}") }
+  print(output)
+}
 
+// Returns the exit code.
+fn print(output: Str) -> u8 {
   // With `io.with_stdout`, a closed pipe would end the program before it could say so.
   io.write_stdout(output) catch e { return Exit.output_lost.report("output was lost: {e}") }
 
@@ -90,6 +94,10 @@ fn main() -> u8 {
   claim Console.line never called
   claim tasks.Exit.quit never called
 
-  command = cli.read<Command>("payouts") catch e { return cli.report(e) }
+  command = cli.read<Command>("payouts", prints_help: false) catch e {
+    if e.reason is not :help { return cli.report(e) }
+    return print(e.help.map(line => "{line}\n").join(""))
+  }
+
   command.run()
 }
