@@ -59,5 +59,7 @@ internal fn Pool.new(base_prize: Won, merchandise: Merchandise, percents: PlaceP
 
 // Returns the prizes for the places after the first `ahead`. A place past the table has no prize.
 pub fn Pool.prizes_after(self, ahead: Size) -> [Won] {
+  claim result.sum() <= @total
+
   @place_prizes[min(ahead, @place_prizes.size)..]
 }

@@ -31,6 +31,7 @@ pub type TeamPayout {
   pub readonly statements: List<Statement>,
 }
   claim @roster_total == @prize - @fine_collected - @organization_cut
+  claim @statements.size > 0
 
 pub TeamPayout is Json
 

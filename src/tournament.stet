@@ -104,11 +104,6 @@ pub fn Tournament.settle(self) -> Settlement
     result.pool == Pool(@base_prize, @merchandise, @place_percents)
   }
 
-  // No team's prize is settled without a statement for somebody.
-  claim if succeeds {
-    every payout in result.placings { payout.teams.all(team => team.statements.size > 0) }
-  }
-
   claim if succeeds { result.name == @name }
   claim if succeeds { result.placings.size == @standings.size }
   claim if succeeds {
