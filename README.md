@@ -107,9 +107,12 @@ Proved, for every settlement that `settle` returns:
   as the input is still accepted.
 - The pool, fines, cuts, games pots and taxes are exactly as described above. Each place's prize,
   fixed share and part of a games pot is less than one won from its exact proportion.
+- Nothing is withheld from a share at or under its table's threshold, and a larger share is taxed
+  exactly as if there were no threshold.
+- No place's prize is more than one won larger than that of the place above it.
 - A fine takes no more than the prize, and tax no more than the share, so no payment is negative.
-- Every team has one payout, in its own name. Every member has one statement, taxed by their own
-  residence's table.
+- Every team has one payout, in its own name, with at least one statement. Every member has one
+  statement, taxed by their own residence's table.
 - The amounts on a statement add up, from the team's prize to the members' part, and from the
   person's shares to their payment.
 - A search by team and name finds everyone who has a statement, and never gives someone else's.
@@ -120,8 +123,9 @@ Also proved:
   listed twice and a member who's listed twice in one team. It settles every other tournament.
 - `settle` always ends, and neither it nor `Totals` can panic. No calculation or index in src/ can go
   out of range.
-- Given one of its four commands, the program exits with 0 exactly when its output was written, and
-  with 3 exactly when that failed. It exits with 2 exactly when it couldn't read the input, and with
+- The program exits with 0 exactly when its output was written, and with 3 exactly when that failed,
+  whether it's a report or the help.
+- Given one of its four commands, it exits with 2 exactly when it couldn't read the input, and with
   1 exactly when it refused the input or didn't find the person. Then it prints nothing to standard
   output.
 
@@ -137,11 +141,13 @@ Only tested:
   `statements` prints everyone's, and that a statement names no teammate.
 - That a name can't add a line to a report, or control the terminal.
 - That a command, or a function of payouts.stet, gives the report that was asked for.
-- Which mistake a refusal names, and the exit code for a wrong command line.
-- Who gets an odd won in a split by percents or games.
+- Which mistake a refusal names, what the help says, and the exit code for a wrong command line.
+- Who gets an odd won in a split by percents or games, and that it never puts a place's prize above
+  a higher place's.
 
 test/model.py compares all four commands of the built program with a model in exact fractions, on
 300 random tournaments and one of 16,384 teams with the largest pool.
 
-Checked at run time: the ranges, sums and names under "The input". JSON that breaks one is refused
-with the field's path, and a caller's code that builds such a value panics.
+Checked at run time: the ranges, sums and names under "The input", that the places' percents never
+rise, and that a team has members. JSON that breaks one of these is refused with the field's path,
+and a caller's code that builds such a value panics.
