@@ -24,6 +24,7 @@ pub type Name = names.Name
 
 pub type Tournament = tournament.Tournament
 pub type Merchandise = prizes.Merchandise
+pub type PlaceAmounts = prizes.PlaceAmounts
 pub type PlacePercents = prizes.PlacePercents
 pub type Placing = placing.Placing
 pub type Teams = placing.Teams
@@ -53,6 +54,7 @@ pub type Totals = totals.Totals
 
 pub type ListedTwice = tournament.ListedTwice
 pub type PoolTooLarge = prizes.PoolTooLarge
+pub type PoolMismatch = prizes.PoolMismatch
 pub type WrongPlace = tournament.WrongPlace
 pub type UnknownResidence = team.UnknownResidence
 

@@ -51,7 +51,6 @@ test "a required field that's left out is refused, and isn't taken to be 0" with
     (`"base_prize": 100000000,`, "base_prize"),
     (`"sales": 48000012,`, "merchandise.sales"),
     (`, "percent": 25`, "merchandise.percent"),
-    (`"place_percents": [50, 25, 15, 10],`, "place_percents"),
     (`"income_percent": 3,`, "withholding.*.brackets[0].income_percent, line 7"),
     (`"place": 1,`, "standings[0].place"),
     (`"organization_percent": 20,`, "{tigers}.organization_percent"),
@@ -455,5 +454,82 @@ test "json escapes a line separator or a terminal's control code in a name" with
   with_tool(() => {
     name = `Minh\u2028\u009b2J`
     expect run_edited("Minh", name).stdout.contains(name)
+  })
+}
+
+const example_percents = `"place_percents": [50, 25, 15, 10]`
+
+// The example, with another base prize, and these fields in place of its percents.
+fn example_with(base_prize: Int, fields: [Str]) -> Text {
+  example().replace("100000000", "{base_prize}").replace(example_percents, fields.join(", "))
+}
+
+// Reads back the settlement that the command prints.
+fn settled(input: Str) -> payouts.Settlement {
+  json.parse(run_command("json -", input: input).stdout)
+    .at("settlement").decode<payouts.Settlement>()
+}
+
+fn team_prizes(settlement: payouts.Settlement) -> List<payouts.Won> {
+  settlement.placings.flat_map(placing => placing.teams.map(team => team.prize))
+}
+
+fn announced_in_won(base_prize: Int) -> Text {
+  example_with(base_prize, [`"place_amounts": [200000000, 100000000, 50000000, 25000000]`])
+    .replace(`"merchandise": { "sales": 48000012, "percent": 25 },`, "")
+}
+
+test "prizes that are announced in won are paid exactly" with scenarios {
+  with_tool(() => {
+    expect team_prizes(settled(announced_in_won(375_000_000)))
+      == [200_000_000, 100_000_000, 37_500_000, 37_500_000]
+  })
+}
+
+fn short_by(won: Str) -> CommandResult {
+  refusal("the pool is {won} won short of the place amounts")
+}
+
+fn left_over(won: Str) -> CommandResult {
+  refusal("the place amounts leave {won} won of the pool, so place_percents is needed")
+}
+
+test "a pool that's short, or has a rest and no percents, is refused by how much" with scenarios {
+  with_tool(() => {
+    expect run_command("json -", input: announced_in_won(375_000_007)) == left_over("7")
+    expect run_command("json -", input: announced_in_won(374_999_700)) == short_by("300")
+    expect run_edited("{example_percents},", "") == left_over("112,000,003")
+  })
+}
+
+test "percents that are empty or null are refused, even with nothing to split" with scenarios {
+  with_tool(() => {
+    whole_pool = `"place_amounts": [112000003], "place_percents": `
+    expect run_edited(example_percents, whole_pool + "[]")
+      == refusal(`"place_percents": must add up to 100`)
+    expect run_edited(example_percents, whole_pool + "null") == refusal(`"place_percents": is null`)
+  })
+}
+
+test "the percents split what a place's amount leaves" with scenarios {
+  with_tool(() => {
+    input = example_with(100_000_000, [`"place_amounts": [12000003]`, example_percents])
+    expect settled(input).pool.place_prizes == [62_000_003, 25_000_000, 15_000_000, 10_000_000]
+  })
+}
+
+test "place amounts that rise, or aren't whole won, are refused" with scenarios {
+  mistakes = [
+    ("[10000000, 20000000]", `"place_amounts": an amount can't be larger than the one before it`),
+    ("[5, 5, 0, 1]", `"place_amounts": an amount can't be larger than the one before it`),
+    ("[5, -1]", `"place_amounts[1]": can't be negative`),
+    ("[0.5]", `"place_amounts[0]": must be a whole number`),
+  ]
+
+  with_tool(() => {
+    for (amounts, message) in mistakes {
+      expect run_edited(example_percents, "{example_percents}, \"place_amounts\": {amounts}")
+        == refusal(message)
+    }
   })
 }

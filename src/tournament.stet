@@ -3,7 +3,7 @@ import json { Json }
 import ./money { Won }
 import ./names
 import ./placing { Placing, PlacingPayout }
-import ./prizes { Merchandise, PlacePercents, Pool, PoolTooLarge }
+import ./prizes { Merchandise, PlaceAmounts, PlacePercents, Pool, PoolMismatch, PoolTooLarge }
 import ./roster { Member }
 import ./team { Team, UnknownResidence }
 import ./withholding { Tables }
@@ -12,12 +12,13 @@ pub data Tournament {
   name: Text,
   base_prize: Won,
   merchandise: Merchandise = Merchandise { sales: 0, percent: 0 },
-  place_percents: PlacePercents,
+  place_amounts: PlaceAmounts = [],
+  place_percents: PlacePercents? = none,  // Needed unless the amounts in won use up the pool.
   withholding: Tables,
   standings: List<Placing>,  // From first place to last.
 }
 
-pub Tournament is Json
+pub Tournament is Json { null_is_none = false }
 
 // Unknown fields are refused, since a misspelled "fine" would otherwise be no fine at all.
 pub fn Tournament.from_json(source: [u8]) -> Tournament fails json.Error {
@@ -90,18 +91,18 @@ pub spec fn has_distinct_names(teams: [Team]) -> Bool {
 }
 
 pub fn Tournament.settle(self) -> Settlement
-    fails ListedTwice | PoolTooLarge | WrongPlace | UnknownResidence {
+    fails ListedTwice | PoolTooLarge | PoolMismatch | WrongPlace | UnknownResidence {
   claim never panics
   claim terminates
 
   // Nothing is refused without one of these reasons.
   claim succeeds
-    == (Pool(@base_prize, @merchandise, @place_percents) returns _
+    == (Pool(@base_prize, @merchandise, @place_amounts, @place_percents) returns _
       and has_distinct_names(all_teams(@standings))
       and every i, placing in @standings { is_payable(placing, @standings[..i], @withholding) })
 
   claim if succeeds {
-    result.pool == Pool(@base_prize, @merchandise, @place_percents)
+    result.pool == Pool(@base_prize, @merchandise, @place_amounts, @place_percents)
   }
 
   claim if succeeds { result.name == @name }
@@ -113,7 +114,7 @@ pub fn Tournament.settle(self) -> Settlement
   }
 
   if listed_twice(@standings) is some(mistake) { fail mistake }
-  pool = Pool(@base_prize, @merchandise, @place_percents)
+  pool = Pool(@base_prize, @merchandise, @place_amounts, @place_percents)
   var placings = List<PlacingPayout>(), teams_ahead: Size = 0
   for i, placing in @standings {
     invariant placings.size == i
@@ -186,7 +187,8 @@ fn repeated_member(members: [Member]) -> Text? {
 // Everything else about the other teams may differ.
 pub proof fn other_teams_change_nothing(a: Tournament, b: Tournament, at: Size, seat: Size) {
   require a.base_prize == b.base_prize, a.merchandise == b.merchandise
-  require a.place_percents == b.place_percents, identical(a.withholding, b.withholding)
+  require a.place_amounts == b.place_amounts, a.place_percents == b.place_percents
+  require identical(a.withholding, b.withholding)
   require at < a.standings.size, at < b.standings.size
   require a.standings[at].place == b.standings[at].place
   require seat < a.standings[at].teams.size == b.standings[at].teams.size
