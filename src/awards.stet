@@ -1,0 +1,143 @@
+// Finds each award's winners in the standings, and shares the award among them.
+import ./money { Won }
+import ./names { Name }
+import ./placing { Placing }
+
+// A member of a team in the standings.
+pub data Winner { team: Text, name: Text }
+
+pub data Award { name: Name, amount: Won, winners: List<Winner> }
+
+// One winner's part of an award, before tax. The names are spelled as in the standings.
+pub data WinnerPayout { team: Text, name: Text, amount: Won }
+
+pub data AwardPayout { name: Text, amount: Won, winners: List<WinnerPayout> }
+
+pub type AwardMistake =
+  | repeated_award(Text)
+  | unknown_winner(award: Text, winner: Winner)
+  | repeated_winner(award: Text, winner: Winner)
+
+pub AwardMistake is Shown {
+  fn text(self) -> Text {
+    match self {
+      :repeated_award(award) => "{award} is listed twice in the awards"
+      :unknown_winner(award, winner) =>
+        "there's nobody named {winner.name} in a team named {winner.team} to win the award {award}"
+      :repeated_winner(award, winner) =>
+        "{winner.name} of {winner.team} is listed twice in the award {award}"
+    }
+  }
+}
+
+// This is the same for two winners if they're one person, however the names are typed.
+fn Winner.key(self) -> (Text, Text) { (names.key(@team), names.key(@name)) }
+
+// Says that the standings have this person, however the names are typed.
+pub spec fn Winner.is_found_in(self, standings: [Placing]) -> Bool {
+  any placing in standings {
+    any team in placing.teams {
+      any member in team.members {
+        names.key(team.name) == names.key(@team) and names.key(member.name) == names.key(@name)
+      }
+    }
+  }
+}
+
+// Says that the standings have this person, with exactly this spelling.
+pub spec fn is_listed(standings: [Placing], team_name: Str, name: Str) -> Bool {
+  any placing in standings {
+    any team in placing.teams {
+      any member in team.members { team.name == team_name and member.name == name }
+    }
+  }
+}
+
+pub spec fn Award.has_valid_winners(self, standings: [Placing]) -> Bool {
+  @winners.all_distinct(winner => (names.key(winner.team), names.key(winner.name)))
+    and every winner in @winners { winner.is_found_in(standings) }
+}
+
+pub spec fn are_valid(awards: [Award], standings: [Placing]) -> Bool {
+  awards.all_distinct(award => names.key(award.name))
+    and every award in awards { award.has_valid_winners(standings) }
+}
+
+// Says that the payout goes to the award's own winners, in their order.
+pub spec fn AwardPayout.pays_each_winner(self, award: Award, standings: [Placing]) -> Bool {
+  @name == award.name
+    and @amount == award.amount
+    and @winners.size == award.winners.size
+    and every i, paid in @winners {
+      names.key(paid.team) == names.key(award.winners[i].team)
+        and names.key(paid.name) == names.key(award.winners[i].name)
+        and is_listed(standings, paid.team, paid.name)
+        and paid.amount == money.equal_share(award.amount, award.winners.size, i)
+    }
+}
+
+// Says that any winners get all of the award, equally to within one won, and that the odd won go to
+// those listed first.
+pub spec fn AwardPayout.is_shared_equally(self) -> Bool {
+  (@winners.is_empty() or @winners.sum(winner => winner.amount) == @amount)
+    and every a in @winners {
+      every b in @winners { a.amount - b.amount <= 1 }
+    }
+    and every i in 1..@winners.size { @winners[i - 1].amount >= @winners[i].amount }
+}
+
+internal fn pay(awards: [Award], standings: [Placing]) -> List<AwardPayout> {
+  claim succeeds == are_valid(awards, standings)
+  claim if succeeds { result.size == awards.size }
+  claim if succeeds {
+    every i, payout in result {
+      payout.pays_each_winner(awards[i], standings) and payout.is_shared_equally()
+    }
+  }
+
+  // Comparing names is slow, so a tournament without awards shouldn't pay for a directory.
+  if awards.is_empty() { return [] }
+  people = directory_of(standings)
+
+  var award_names = Set<Text>(), payouts = List<AwardPayout>()
+  for i, award in awards {
+    invariant award_names.keys() == awards[..i].map(seen => names.key(seen.name))
+
+    if not award_names.add(names.key(award.name)) { fail AwardMistake.repeated_award(award.name) }
+    payouts.push(award.pay(people))
+  }
+
+  payouts
+}
+
+fn Award.pay(self, people: Directory) -> AwardPayout {
+  var keys = Set<(Text, Text)>(), winners = List<WinnerPayout>()
+  for i, winner in @winners {
+    invariant keys.keys() == @winners[..i].map(seen => seen.key())
+
+    key = winner.key()
+    person = people.get(key) else fail AwardMistake.unknown_winner(@name, winner)
+    if not keys.add(key) { fail AwardMistake.repeated_winner(@name, winner) }
+    amount = money.equal_share(@amount, @winners.size, i)
+    winners.push(WinnerPayout { team: person.team, name: person.name, amount })
+  }
+
+  AwardPayout { name: @name, amount: @amount, winners }
+}
+
+// Everyone as they're spelled in the standings, by their key.
+type Directory = Map<(Text, Text), Winner>
+
+fn directory_of(standings: [Placing]) -> Directory {
+  var people: Directory = Map()
+  for placing in standings {
+    for team in placing.teams {
+      for member in team.members {
+        person = Winner { team: team.name, name: member.name }
+        people[person.key()] = person
+      }
+    }
+  }
+
+  people
+}
