@@ -5,6 +5,7 @@ pub module
 
 must only panic explicitly
 
+import ./src/awards
 import ./src/money
 import ./src/names
 import ./src/placing
@@ -26,6 +27,8 @@ pub type Tournament = tournament.Tournament
 pub type Merchandise = prizes.Merchandise
 pub type PlaceAmounts = prizes.PlaceAmounts
 pub type PlacePercents = prizes.PlacePercents
+pub type Award = awards.Award
+pub type Winner = awards.Winner
 pub type Placing = placing.Placing
 pub type Teams = placing.Teams
 pub type Team = team.Team
@@ -45,6 +48,8 @@ pub type Settlement = tournament.Settlement
 pub type Pool = prizes.Pool
 pub type PlacingPayout = placing.PlacingPayout
 pub type TeamPayout = team.TeamPayout
+pub type AwardPayout = awards.AwardPayout
+pub type WinnerPayout = awards.WinnerPayout
 pub type Statement = team.Statement
 pub type Share = roster.Share
 pub type Tax = withholding.Tax
@@ -55,6 +60,7 @@ pub type Totals = totals.Totals
 pub type ListedTwice = tournament.ListedTwice
 pub type PoolTooLarge = prizes.PoolTooLarge
 pub type PoolMismatch = prizes.PoolMismatch
+pub type AwardMistake = awards.AwardMistake
 pub type WrongPlace = tournament.WrongPlace
 pub type UnknownResidence = team.UnknownResidence
 

@@ -13,6 +13,11 @@ pub data WinnerPayout { team: Text, name: Text, amount: Won }
 
 pub data AwardPayout { name: Text, amount: Won, winners: List<WinnerPayout> }
 
+// The arena retains an award that nobody won.
+internal fn AwardPayout.unawarded(self) -> Won {
+  if @winners.is_empty() { @amount } else { 0 }
+}
+
 pub type AwardMistake =
   | repeated_award(Text)
   | unknown_winner(award: Text, winner: Winner)

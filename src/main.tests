@@ -487,11 +487,11 @@ test "prizes that are announced in won are paid exactly" with scenarios {
 }
 
 fn short_by(won: Str) -> CommandResult {
-  refusal("the pool is {won} won short of the place amounts")
+  refusal("the pool is {won} won short of the place amounts and awards")
 }
 
 fn left_over(won: Str) -> CommandResult {
-  refusal("the place amounts leave {won} won of the pool, so place_percents is needed")
+  refusal("the pool has {won} won left over, and no place_percents to split it")
 }
 
 test "a pool that's short, or has a rest and no percents, is refused by how much" with scenarios {
@@ -531,5 +531,84 @@ test "place amounts that rise, or aren't whole won, are refused" with scenarios 
       expect run_edited(example_percents, "{example_percents}, \"place_amounts\": {amounts}")
         == refusal(message)
     }
+  })
+}
+
+fn award(name: Str, amount: Int, winners: [(Str, Str)]) -> Text {
+  listed =
+    winners.map(((team, person)) => json.object().put("team", team).put("name", person).finish())
+  "\{\"name\": {json.quote(name)}, \"amount\": {amount}, \"winners\": [{listed.join(", ")}]}"
+}
+
+fn awards_field(awards: [Text]) -> Text { "\"awards\": [{awards.join(", ")}]" }
+
+fn example_with_awards(base_prize: Int, awards: [Text]) -> Text {
+  example_with(base_prize, [example_percents, awards_field(awards)])
+}
+
+fn echo_as_mvp() -> Text {
+  example_with(100_000_000, [
+    `"place_amounts": [40000000, 25000000, 15000000, 10000000, 5000000]`,
+    `"place_percents": [70, 30]`,
+    awards_field([award("MVP", 5_000_000, [("Tigers", "Echo")])]),
+  ])
+}
+
+test "amounts and awards come out of the pool before the percents split it" with scenarios {
+  with_tool(() => {
+    settlement = settled(echo_as_mvp())
+    expect settlement.pool.place_prizes
+      == [48_400_002, 28_600_001, 15_000_000, 10_000_000, 5_000_000]
+    expect team_prizes(settlement) == [48_400_002, 28_600_001, 12_500_000, 12_500_000]
+    expect settlement.unawarded == 5_000_000
+
+    echo = settlement.placings[0].teams[0].statements[1]
+    expect echo.share == payouts.Share { fixed: 0, for_games: 11_616_001, awards: 5_000_000 }
+    expect (echo.tax.income, echo.tax.local, echo.payment) == (3_323_200, 332_320, 12_960_481)
+  })
+}
+
+test "the arena retains an award that nobody won" with scenarios {
+  with_tool(() => {
+    input = example_with_awards(105_000_000, [award("MVP", 5_000_000, [])])
+    expect run_command("statements -", input: input) == run_command("statements final.json")
+    expect settled(input).unawarded == 5_000_000
+  })
+}
+
+fn run_with_awards(awards: [Text]) -> CommandResult {
+  run_command("json -", input: example_with_awards(100_000_000, awards))
+}
+
+test "mistakes in the awards are refused" with scenarios {
+  with_tool(() => {
+    expect run_with_awards([award("MVP", 1, [("Cranes", "Echo")])])
+      == refusal("there's nobody named Echo in a team named Cranes to win the award MVP")
+    expect run_with_awards([award("MVP", 1, [("Tigers", "Echo"), ("Tigers", "echo")])])
+      == refusal("echo of Tigers is listed twice in the award MVP")
+    expect run_with_awards([award("MVP", 1, []), award("mvp", 1, [])])
+      == refusal("mvp is listed twice in the awards")
+    expect run_with_awards([award(" ", 1, [])]) == refusal(`"awards[0].name": can't be blank`)
+    expect run_with_awards([`{ "name": "MVP", "amount": 1 }`])
+      == refusal(`"awards[0].winners": is needed`)
+    expect run_with_awards([`{ "name": "MVP", "winners": [] }`])
+      == refusal(`"awards[0].amount": is needed`)
+    expect run_with_awards([award("MVP", -1, [])])
+      == refusal(`"awards[0].amount": can't be negative`)
+    expect run_with_awards([`{ "name": "MVP", "amount": 0.5, "winners": [] }`])
+      == refusal(`"awards[0].amount": must be a whole number`)
+  })
+}
+
+test "a shortfall that's larger than any pool is reported exactly" with scenarios {
+  with_tool(() => {
+    most = Int.max_value()
+    input = example_with(100_000_000, [
+      example_percents,
+      "\"place_amounts\": [{most}, {most}]",
+      awards_field([award("MVP", most, [("Tigers", "Echo")])]),
+    ])
+
+    expect run_command("json -", input: input) == short_by("27,670,116,110,452,327,418")
   })
 }

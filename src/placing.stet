@@ -22,19 +22,32 @@ pub spec fn PlacingPayout.is_shared_equally(self) -> Bool {
     and every i in 1..@teams.size { @teams[i - 1].prize >= @teams[i].prize }
 }
 
-// Says that each team's payout comes from its own terms, its part of the prize and the tables
-// alone.
+// Says that each team's payout comes from its own terms, its part of the prize, its members'
+// awards and the tables alone.
 pub spec fn PlacingPayout.pays_each_team(self, placing: Placing, tables: Tables) -> Bool {
   @place == placing.place and @teams.size == placing.teams.size and every i, team in placing.teams {
-    team.pay(money.equal_share(@combined_prize, @teams.size, i), tables) returns payout
+    awards = @teams[i].statements.map(statement => statement.share.awards)
+    team.pay(money.equal_share(@combined_prize, @teams.size, i), awards, tables) returns payout
       and @teams[i] == payout
   }
 }
 
-internal fn Placing.pay(self, combined_prize: Won, tables: Tables) -> PlacingPayout {
+// `awards` has a list for each team, with each member's total of individual awards.
+internal fn Placing.pay(
+  self,
+  combined_prize: Won,
+  awards: [List<Won>],
+  tables: Tables,
+) -> PlacingPayout {
+  proved require awards.size == @teams.size
+  proved require every i, team in @teams { awards[i].size == team.members.size }
+  proved require combined_prize + awards.sum(own => own.sum()) <= Int.max_value()
   claim succeeds == @teams.all(team => team.members.all(member => tables.has(member.residence)))
   claim if succeeds { result.combined_prize == combined_prize }
-  claim if succeeds { result.accounted_for() == combined_prize }
+  claim if succeeds {
+    result.accounted_for() == combined_prize + awards.sum(own => own.sum())
+  }
+
   claim if succeeds { result.is_shared_equally() }
   claim if succeeds { result.pays_each_team(self, tables) }
 
@@ -44,7 +57,7 @@ internal fn Placing.pay(self, combined_prize: Won, tables: Tables) -> PlacingPay
     invariant teams.size == i
     invariant teams.sum(paid => paid.prize) == least * i + min(i, combined_prize % @teams.size)
 
-    teams.push(team.pay(money.equal_share(combined_prize, @teams.size, i), tables))
+    teams.push(team.pay(money.equal_share(combined_prize, @teams.size, i), awards[i], tables))
   }
 
   PlacingPayout { place: @place, combined_prize, teams }

@@ -11,12 +11,13 @@ fn tie(fines: [Won]) -> Placing {
 }
 
 test "the odd won of a tie go to the teams that are listed first" {
-  expect tie([0, 0, 0]).pay(101, tables).teams.map(team => team.prize) == [34, 34, 33]
-  expect tie([0, 0, 0]).pay(1, tables).teams.map(team => team.prize) == [1, 0, 0]
+  expect tie([0, 0, 0]).pay(101, [[0], [0], [0]], tables).teams.map(team => team.prize)
+    == [34, 34, 33]
+  expect tie([0, 0, 0]).pay(1, [[0], [0], [0]], tables).teams.map(team => team.prize) == [1, 0, 0]
 }
 
 test "a fine that's larger than one team's part doesn't reach the team it tied with" {
-  payout = tie([80, 0]).pay(100, tables)
+  payout = tie([80, 0]).pay(100, [[0], [0]], tables)
   expect payout.teams.map(team => (team.fine_collected, team.organization_cut))
     == [(50, 0), (0, 50)]
 }

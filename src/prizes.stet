@@ -26,7 +26,7 @@ pub type Pool {
   pub readonly place_prizes: List<Won>,
 }
   claim @total == @base_prize + @from_merchandise
-  claim @place_prizes.sum() == @total
+  claim @place_prizes.sum() <= @total  // The rest is for awards.
 
 pub Pool is Json
 
@@ -36,15 +36,16 @@ pub PoolTooLarge is Shown {
   fn text(self) -> Text { "the pool is more than {Int.max_value().with_commas()} won" }
 }
 
-// The amounts in won need more than the pool has, or leave some that there are no percents for.
+// The place amounts and awards need more than the pool has, or leave a rest that has no percents.
 pub type PoolMismatch = short(i128) | left_over(Won)
 
 pub PoolMismatch is Shown {
   fn text(self) -> Text {
     match self {
-      :short(won) => "the pool is {won.text().with_commas()} won short of the place amounts"
+      :short(won) =>
+        "the pool is {won.text().with_commas()} won short of the place amounts and awards"
       :left_over(won) =>
-        "the place amounts leave {won.with_commas()} won of the pool, so place_percents is needed"
+        "the pool has {won.with_commas()} won left over, and no place_percents to split it"
     }
   }
 }
@@ -54,9 +55,10 @@ internal fn Pool.new(
   merchandise: Merchandise,
   amounts: PlaceAmounts,
   percents: PlacePercents?,
+  awards: [Won],
 ) -> Pool {
   spec exact_total = base_prize + merchandise.sales * merchandise.percent.units / whole
-  spec exact_rest = exact_total - amounts.sum()
+  spec exact_rest = exact_total - amounts.sum() - awards.sum()
   claim fails
     == (exact_total > Int.max_value() or exact_rest < 0 or (exact_rest > 0 and percents is none))
   claim if fails PoolMismatch.short(won) { won == -exact_rest > 0 }
@@ -64,6 +66,8 @@ internal fn Pool.new(
   claim if succeeds {
     result.base_prize == base_prize and result.total == exact_total
   }
+
+  claim if succeeds { result.place_prizes.sum() + awards.sum() == result.total }
 
   // A place's prize is its amount and its percent of the rest. Either list may be the longer.
   spec units = if percents is some(given) { given.map(percent => percent.units) } else { [] }
@@ -88,7 +92,7 @@ internal fn Pool.new(
 
   from_merchandise = money.percent_of(merchandise.sales, merchandise.percent)
   total = base_prize.checked_add(from_merchandise) else fail PoolTooLarge {}
-  announced = amounts.sum(amount => i128(amount))
+  announced = amounts.sum(amount => i128(amount)) + awards.sum(amount => i128(amount))
   if announced > total { fail PoolMismatch.short(announced - total) }
 
   place_prizes = add_by_place(amounts, split_rest(Won(total - announced), percents))

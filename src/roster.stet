@@ -31,7 +31,8 @@ fn fixed_units(members: [Member]) -> i128 {
 
 fn Member.game_weight(self) -> Int { Int(@games) * @contract.game_percent.units }
 
-pub data Share { fixed: Won, for_games: Won }
+// What a person earns before tax. Their awards are no part of the team's money.
+pub data Share { fixed: Won, for_games: Won, awards: Won = 0 }
 
 pub data Division {
   shares: List<Share>,  // One for each member, in the roster's order.

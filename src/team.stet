@@ -15,7 +15,9 @@ pub type Statement {
   pub readonly tax: Tax,
   pub readonly payment: Won,
 }
-  claim @payment + @tax.income + @tax.local == @share.fixed + @share.for_games <= Int.max_value()
+  claim @payment + @tax.income + @tax.local
+    == @share.fixed + @share.for_games + @share.awards
+    <= Int.max_value()
 
 pub Statement is Json
 
@@ -43,7 +45,7 @@ pub UnknownResidence is Shown {
   }
 }
 
-// All that's paid, withheld or retained out of the team's prize.
+// All that's paid, withheld or retained out of the team's prize and its members' awards.
 pub spec fn TeamPayout.accounted_for(self) -> Int {
   @statements.sum(statement => statement.payment + statement.tax.income + statement.tax.local)
     + @organization_cut
@@ -57,7 +59,7 @@ pub spec fn is_statement_of(
   share: Share,
   tables: Tables,
 ) -> Bool {
-  gross = share.fixed + share.for_games
+  gross = share.fixed + share.for_games + share.awards
   statement.member == member
     and statement.share == share
     and statement.payment + statement.tax.income + statement.tax.local == gross
@@ -66,11 +68,16 @@ pub spec fn is_statement_of(
     and statement.tax == rates.tax_on(gross)
 }
 
-internal fn Team.pay(self, prize: Won, tables: Tables) -> TeamPayout {
+// `awards` has each member's total of individual awards, in the roster's order.
+internal fn Team.pay(self, prize: Won, awards: [Won], tables: Tables) -> TeamPayout {
+  require awards.size == @members.size, prize + awards.sum() <= Int.max_value()
+
   spec after_fine = max(prize - @fine, 0)
   claim fails == @members.any(member => not tables.has(member.residence))
   claim if succeeds { result.name == @name }
-  claim if succeeds { result.prize == prize and result.accounted_for() == prize }
+  claim if succeeds {
+    result.prize == prize and result.accounted_for() == prize + awards.sum()
+  }
 
   // The fine comes first, and then the organization's cut.
   claim if succeeds {
@@ -87,14 +94,15 @@ internal fn Team.pay(self, prize: Won, tables: Tables) -> TeamPayout {
       and result.unallocated == if has_games { 0 } else { result.games_pot }
   }
 
-  // Everyone has one statement, with their own share, taxed by their own residence's table.
+  // Everyone has one statement, with their own share and awards, taxed together by their own
+  // residence's table.
   claim if succeeds { result.statements.size == @members.size }
   claim if succeeds {
     every i, statement in result.statements {
       is_statement_of(
         statement,
         @members[i],
-        roster.divide(result.roster_total, @members).shares[i],
+        Share { ..roster.divide(result.roster_total, @members).shares[i], awards: awards[i] },
         tables,
       )
     }
@@ -103,7 +111,7 @@ internal fn Team.pay(self, prize: Won, tables: Tables) -> TeamPayout {
   // Someone whose whole share is within their own table's threshold is paid all of it.
   claim if succeeds {
     every statement in result.statements {
-      earned = statement.share.fixed + statement.share.for_games
+      earned = statement.share.fixed + statement.share.for_games + statement.share.awards
       if tables.get(statement.member.residence) is some(own) and earned <= own.tax_free_up_to {
         statement.payment == earned
       }
@@ -119,13 +127,18 @@ internal fn Team.pay(self, prize: Won, tables: Tables) -> TeamPayout {
   for i, member in @members {
     invariant statements.size == i
     invariant every j, statement in statements {
-      is_statement_of(statement, @members[j], division.shares[j], tables)
+      is_statement_of(
+        statement,
+        @members[j],
+        Share { ..division.shares[j], awards: awards[j] },
+        tables,
+      )
     }
 
     rates = tables.get(member.residence)
       else fail UnknownResidence { team: @name, member: member.name, residence: member.residence }
-    share = division.shares[i]
-    gross = share.fixed + share.for_games
+    share = Share { ..division.shares[i], awards: awards[i] }
+    gross = share.fixed + share.for_games + share.awards
     tax = rates.tax_on(gross)
     statements.push(Statement { member, share, tax, payment: gross - tax.income - tax.local })
   }

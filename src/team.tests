@@ -26,7 +26,7 @@ fn tigers(fine: Won) -> Team {
 }
 
 test "the fine comes first, then the cut, the shares and each person's tax" {
-  payout = tigers(250_000).pay(1_500_000, tables)
+  payout = tigers(250_000).pay(1_500_000, [0, 0, 0], tables)
   expect (payout.fine_collected, payout.fine_uncollected) == (250_000, 0)
   expect (payout.organization_cut, payout.roster_total) == (250_000, 1_000_000)
   expect (payout.games_pot, payout.unallocated) == (900_000, 0)
@@ -35,7 +35,7 @@ test "the fine comes first, then the cut, the shares and each person's tax" {
 }
 
 test "a fine takes no more than the prize, and everyone still has a statement" {
-  payout = tigers(1_200).pay(1_000, tables)
+  payout = tigers(1_200).pay(1_000, [0, 0, 0], tables)
   expect (payout.fine_collected, payout.fine_uncollected) == (1_000, 200)
   expect payout.organization_cut == 0
   expect payout.statements.map(statement => statement.payment) == [0, 0, 0]
@@ -44,7 +44,7 @@ test "a fine takes no more than the prize, and everyone still has a statement" {
 test "a residence with no table is refused, even if there's nothing to pay" {
   var team = tigers(0)
   team.members[1].residence = "us"
-  expect team.pay(each(0, 1_000), tables) fails UnknownResidence {
+  expect team.pay(each(0, 1_000), [0, 0, 0], tables) fails UnknownResidence {
     team: "Tigers",
     member: "Echo",
     residence: "us",
@@ -73,7 +73,8 @@ fn taxes_and_payments(payout: TeamPayout) -> List<(Won, Won, Won)> {
 
 test "an odd won can take a share over the threshold, and make its payment smaller" {
   members = List.filled_by(5, i => resident("Player {i}", 5))
-  payout = Team { name: "Cranes", organization_percent: 0, members }.pay(1_250_001, with_threshold)
+  payout =
+    Team { name: "Cranes", organization_percent: 0, members }.pay(1_250_001, [0; 5], with_threshold)
   expect payout.statements[0].share == Share { fixed: 0, for_games: 250_001 }
   expect taxes_and_payments(payout)[0] == (10_000, 1_000, 239_001)
   expect taxes_and_payments(payout)[each(1..5)] == (0, 0, 250_000)
@@ -86,12 +87,21 @@ fn cranes(frosts_residence: Str) -> Team {
 }
 
 test "the threshold is for a person's two shares together, after the fine and the cut" {
-  payout = cranes("KR").pay(700_000, with_threshold)
+  payout = cranes("KR").pay(700_000, [0, 0], with_threshold)
   expect payout.statements[0].share == Share { fixed: 100_000, for_games: 200_000 }
   expect taxes_and_payments(payout) == [(12_000, 1_200, 286_800), (0, 0, 200_000)]
 }
 
 test "one residence's threshold doesn't spare a teammate who lives elsewhere" {
-  payout = cranes("US").pay(700_000, with_threshold)
+  payout = cranes("US").pay(700_000, [0, 0], with_threshold)
   expect taxes_and_payments(payout) == [(12_000, 1_200, 286_800), (40_000, 4_000, 156_000)]
+}
+
+test "no fine, cut or teammate's contract takes any of an award" {
+  var team = tigers(5_000)
+  team.organization_percent = 100
+  payout = team.pay(1_000, [0, 10_000, 0], tables)
+  expect (payout.fine_collected, payout.fine_uncollected, payout.organization_cut)
+    == (1_000, 4_000, 0)
+  expect taxes_and_payments(payout) == [(0, 0, 0), (2_000, 200, 7_800), (0, 0, 0)]
 }

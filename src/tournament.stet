@@ -1,11 +1,13 @@
 // The library's entry point: `settle` takes a tournament from its pool to everyone's payment.
 import json { Json }
+import ./awards { Award, AwardMistake, AwardPayout }
 import ./money { Won }
 import ./names
 import ./placing { Placing, PlacingPayout }
 import ./prizes { Merchandise, PlaceAmounts, PlacePercents, Pool, PoolMismatch, PoolTooLarge }
 import ./roster { Member }
 import ./team { Team, UnknownResidence }
+import ./winnings { Winnings, total_won }
 import ./withholding { Tables }
 
 pub data Tournament {
@@ -14,6 +16,7 @@ pub data Tournament {
   merchandise: Merchandise = Merchandise { sales: 0, percent: 0 },
   place_amounts: PlaceAmounts = [],
   place_percents: PlacePercents? = none,  // Needed unless the amounts in won use up the pool.
+  awards: List<Award> = [],
   withholding: Tables,
   standings: List<Placing>,  // From first place to last.
 }
@@ -29,7 +32,8 @@ pub type Settlement {
   pub readonly name: Text,
   pub readonly pool: Pool,
   pub readonly placings: List<PlacingPayout>,
-  pub readonly unawarded: Won,  // The prizes for places that no team occupies.
+  pub readonly awards: List<AwardPayout> = [],
+  pub readonly unawarded: Won,  // For places that no team occupies, and awards that nobody won.
 }
   claim @accounted_for() == @pool.total
 
@@ -90,20 +94,24 @@ pub spec fn has_distinct_names(teams: [Team]) -> Bool {
     and every team in teams { team.members.all_distinct(member => names.key(member.name)) }
 }
 
+internal fn Tournament.pool(self) -> Pool {
+  for_awards = @awards.map(award => award.amount)
+  Pool(@base_prize, @merchandise, @place_amounts, @place_percents, for_awards)
+}
+
 pub fn Tournament.settle(self) -> Settlement
-    fails ListedTwice | PoolTooLarge | PoolMismatch | WrongPlace | UnknownResidence {
+    fails ListedTwice | PoolTooLarge | PoolMismatch | AwardMistake | WrongPlace | UnknownResidence {
   claim never panics
   claim terminates
 
   // Nothing is refused without one of these reasons.
   claim succeeds
-    == (Pool(@base_prize, @merchandise, @place_amounts, @place_percents) returns _
+    == (@pool() returns _
       and has_distinct_names(all_teams(@standings))
+      and awards.are_valid(@awards, @standings)
       and every i, placing in @standings { is_payable(placing, @standings[..i], @withholding) })
 
-  claim if succeeds {
-    result.pool == Pool(@base_prize, @merchandise, @place_amounts, @place_percents)
-  }
+  claim if succeeds { result.pool == @pool() }
 
   claim if succeeds { result.name == @name }
   claim if succeeds { result.placings.size == @standings.size }
@@ -113,8 +121,18 @@ pub fn Tournament.settle(self) -> Settlement
     }
   }
 
+  claim if succeeds { result.awards.size == @awards.size }
+  claim if succeeds {
+    every i, payout in result.awards {
+      payout.pays_each_winner(@awards[i], @standings) and payout.is_shared_equally()
+    }
+  }
+
   if listed_twice(@standings) is some(mistake) { fail mistake }
-  pool = Pool(@base_prize, @merchandise, @place_amounts, @place_percents)
+  pool = @pool()
+  award_payouts = awards.pay(@awards, @standings)
+  winnings = Winnings(award_payouts)
+
   var placings = List<PlacingPayout>(), teams_ahead: Size = 0
   for i, placing in @standings {
     invariant placings.size == i
@@ -132,11 +150,13 @@ pub fn Tournament.settle(self) -> Settlement
     }
 
     combined_prize = pool.prizes_after(teams_ahead).first_items(placing.teams.size).sum()
-    placings.push(placing.pay(combined_prize, @withholding))
+    won = placing.teams.map(team => winnings.totals_in(team))
+    placings.push(placing.pay(combined_prize, won, @withholding))
     teams_ahead += placing.teams.size
   }
 
-  Settlement { name: @name, pool, placings, unawarded: pool.prizes_after(teams_ahead).sum() }
+  unawarded = pool.prizes_after(teams_ahead).sum() + award_payouts.sum(award => award.unawarded())
+  Settlement { name: @name, pool, placings, awards: award_payouts, unawarded }
 }
 
 // A row that was pasted twice would be paid twice, out of other people's money.
@@ -183,12 +203,12 @@ fn repeated_member(members: [Member]) -> Text? {
 }
 
 // One team's fine or contract never changes what another team receives. The two tournaments have
-// the same pool and tables, and one team has the same terms and the same seat in the same tie.
-// Everything else about the other teams may differ.
+// the same pool, awards and tables, and one team has the same terms and the same seat in the same
+// tie. Everything else about the other teams may differ.
 pub proof fn other_teams_change_nothing(a: Tournament, b: Tournament, at: Size, seat: Size) {
   require a.base_prize == b.base_prize, a.merchandise == b.merchandise
   require a.place_amounts == b.place_amounts, a.place_percents == b.place_percents
-  require identical(a.withholding, b.withholding)
+  require a.awards == b.awards, identical(a.withholding, b.withholding)
   require at < a.standings.size, at < b.standings.size
   require a.standings[at].place == b.standings[at].place
   require seat < a.standings[at].teams.size == b.standings[at].teams.size

@@ -1,6 +1,7 @@
 import sim
 import tasks { StopReport }
 import unicode
+import ./awards { Winner }
 import ./money { Percent }
 import ./report
 import ./withholding { Bracket, Table }
@@ -196,4 +197,37 @@ test "a name is accepted only if some of it can be seen" (picks: List<(Bool, u16
   name = blank + each("a", "하", "_")
   team = Tournament.from_json(json_with(name, name)).settle().placings[0].teams[0]
   expect (team.name, team.statements[0].member.name) == (name, name)
+}
+
+// Dawn and Frost share a prize of 400,000, and Dawn wins the award.
+fn taxes_and_payments(award: Won) -> List<(Won, Won, Won)> {
+  rates = Table {
+    brackets: [Bracket { income_percent: 4, local_percent: 0.4 }],
+    round_down_to: 10,
+    tax_free_up_to: 250_000,
+  }
+
+  cranes = Team {
+    name: "Cranes",
+    organization_percent: 0,
+    members: [player("Dawn"), player("Frost")],
+  }
+
+  dawn = Winner { team: "Cranes", name: "Dawn" }
+  event = Tournament {
+    name: "Final",
+    base_prize: 400_000 + award,
+    place_amounts: [400_000],
+    awards: [Award { name: "MVP", amount: award, winners: [dawn] }],
+    withholding: Map.of_pairs([("KR", rates)]),
+    standings: [Placing { place: 1, teams: [cranes] }],
+  }
+
+  payout = event.settle().placings[0].teams[0]
+  payout.statements.map(each => (each.tax.income, each.tax.local, each.payment))
+}
+
+test "an award and a share are taxed as one sum, with one threshold" {
+  expect taxes_and_payments(50_000) == [(0, 0, 250_000), (0, 0, 200_000)]
+  expect taxes_and_payments(50_001) == [(10_000, 1_000, 239_001), (0, 0, 200_000)]
 }
