@@ -612,3 +612,76 @@ test "a shortfall that's larger than any pool is reported exactly" with scenario
     expect run_command("json -", input: input) == short_by("27,670,116,110,452,327,418")
   })
 }
+
+fn nova_as_mvp() -> Text {
+  example_with_awards(105_000_000, [award("MVP", 5_000_000, [("magpies", " NOVA")])])
+}
+
+const novas_statement_as_mvp = """
+  Seoul Winter Final: statement for Nova, in won
+  Magpies (tied for places 3-4), player, tax residence KR
+    Team prize                       14,000,000
+    Team fine                       -14,000,000
+    Organization's cut                        0
+    For players and coaches                   0
+    Your fixed share, 0%                      0
+    Your share for 5 games at 100%            0
+    Your award, MVP                   5,000,000
+    Your share before tax             5,000,000
+    Income tax withheld                -150,000
+    Local tax withheld                  -15,000
+    Your payment                      4,835,000
+
+  """
+
+test "an uncollected fine takes none of an award, and no other statement changes" with scenarios {
+  with_tool(() => {
+    without_award = run_command("statements final.json").stdout
+    expect run_command("statements -", input: nova_as_mvp())
+      == CommandResult { stdout: without_award.replace(novas_statement, novas_statement_as_mvp) }
+    expect settled(nova_as_mvp()).placings[2].teams[1].fine_uncollected == 1_000_000
+  })
+}
+
+fn all_stars_and_rookie() -> Text {
+  example_with_awards(103_000_000, [
+    award("All-Star", 1_000_000, [("Foxes", "Linh"), ("Tigers", "Minh"), ("Tigers", "Park")]),
+    award("Rookie", 2_000_000, [("Tigers", "Minh")]),
+  ])
+}
+
+const minhs_statement_with_awards = """
+  Seoul Winter Final: statement for Minh, in won
+  Tigers (place 1), substitute, tax residence VN
+    Team prize                      56,000,002
+    Team fine                                0
+    Organization's cut             -11,200,000
+    For players and coaches         44,800,002
+    Your fixed share, 0%                     0
+    Your share for 4 games at 50%    4,480,000
+    Your award, All-Star               333,333
+    Your award, Rookie               2,000,000
+    Your share before tax            6,813,333
+    Income tax withheld               -762,666
+    Local tax withheld                 -76,266
+    Your payment                     5,974,401
+
+  """
+
+test "a statement has the person's own part of each award that they won" with scenarios {
+  with_tool(() => {
+    input = all_stars_and_rookie()
+    expect run_command("statement - Tigers Minh", input: input)
+      == CommandResult { stdout: minhs_statement_with_awards }
+
+    for (person, part, payment) in [
+      ("Foxes Linh", "333,334", "6,380,002"),
+      ("Tigers Park", "333,333", "4,654,513"),
+    ] {
+      page = run_command("statement - {person}", input: input).stdout.words().list().join(" ")
+      expect page.contains("Your award, All-Star {part} Your share before tax")
+      expect page.ends_with("Your payment {payment}")
+      expect not page.contains("Rookie") and not page.contains("Minh")
+    }
+  })
+}

@@ -8,6 +8,7 @@ import ./placing { PlacingPayout }
 import ./team { Statement, TeamPayout }
 import ./totals { Totals }
 import ./tournament { Settlement }
+import ./winnings { Part, Winnings }
 
 data Export { settlement: Settlement, totals: Totals }
 
@@ -84,11 +85,12 @@ fn team_table(placings: [PlacingPayout]) -> Text {
 
 // Everyone's statements, with a blank line between them.
 pub fn all_statements(settlement: Settlement) -> Text {
+  winnings = Winnings(settlement.awards)
   var pages = List<Text>()
   for placing in settlement.placings {
     for team in placing.teams {
       for statement in team.statements {
-        pages.push(statement_page(settlement.name, placing, team, statement))
+        pages.push(statement_page(settlement.name, placing, team, statement, winnings))
       }
     }
   }
@@ -120,7 +122,13 @@ pub fn statement_for(settlement: Settlement, team_name: Str, member_name: Str) -
       any team in placing.teams {
         any statement in team.statements {
           is_named(team, statement, team_name, member_name)
-            and page == statement_page(settlement.name, placing, team, statement)
+            and page == statement_page(
+              settlement.name,
+              placing,
+              team,
+              statement,
+              Winnings(settlement.awards),
+            )
         }
       }
     }
@@ -131,7 +139,7 @@ pub fn statement_for(settlement: Settlement, team_name: Str, member_name: Str) -
       if not is_same_name(team.name, team_name) { continue }
       statement = team.statements.first_where(each => is_same_name(each.member.name, member_name))
         else continue
-      return statement_page(settlement.name, placing, team, statement)
+      return statement_page(settlement.name, placing, team, statement, Winnings(settlement.awards))
     }
   }
 
@@ -146,15 +154,21 @@ fn statement_page(
   placing: PlacingPayout,
   team: TeamPayout,
   statement: Statement,
+  winnings: Winnings,
 ) -> Text {
+  proved require winnings.parts(team.name, statement.member.name).sum(part => part.amount)
+    == statement.share.awards
+
   // The amounts on the page are this person's, and are the ones that were proved to add up.
-  claim result.ends_with(amounts(statement_lines(team, statement)))
+  claim result.ends_with(
+    amounts(statement_lines(team, statement, winnings.parts(team.name, statement.member.name)))
+  )
 
   member = statement.member
   finish = (if placing.teams.size == 1 { "place " } else { "tied for places " }) + places(placing)
   heading("{event}: statement for {member.name}, in won")
     + heading("{team.name} ({finish}), {member.role.name}, tax residence {member.residence}")
-    + amounts(statement_lines(team, statement))
+    + amounts(statement_lines(team, statement, winnings.parts(team.name, member.name)))
 }
 
 // Says that the last line is the total of those above it.
@@ -162,26 +176,38 @@ spec fn adds_up(lines: [(Text, Int)]) -> Bool {
   lines.last() is some((_, total)) and lines[..lines.size - 1].sum(((_, amount)) => amount) == total
 }
 
-fn statement_lines(team: TeamPayout, statement: Statement) -> List<(Text, Int)> {
+fn statement_lines(team: TeamPayout, statement: Statement, won: [Part]) -> List<(Text, Int)> {
+  proved require won.sum(part => part.amount) == statement.share.awards
+
   // Someone who checks their statement with a calculator finds no won missing.
-  claim result.size == 10
-  claim adds_up(result[0..4]) and adds_up(result[4..7]) and adds_up(result[6..10])
-  claim result[0].1 == team.prize and result[9].1 == statement.payment
+  spec before_tax = 6 + won.size
+  claim result.size == 10 + won.size
+  claim adds_up(result[..4])
+    and adds_up(result[4..before_tax + 1])
+    and adds_up(result[before_tax..])
+  claim result[0].1 == team.prize and result[result.size - 1].1 == statement.payment
+  claim every i, part in won { result[6 + i].1 == part.amount }
 
   Statement { member, share, tax, payment } = statement
   games = Int(member.games).with_noun("game", "games")
-  [
+  from_team: List<(Text, Int)> = [
     ("Team prize", team.prize),
     ("Team fine", -team.fine_collected),
     ("Organization's cut", -team.organization_cut),
     ("For players and coaches", team.roster_total),
     ("Your fixed share, {percent_text(member.contract.fixed_percent)}", share.fixed),
     ("Your share for {games} at {percent_text(member.contract.game_percent)}", share.for_games),
-    ("Your share before tax", share.fixed + share.for_games),
+  ]
+
+  from_awards: List<(Text, Int)> = won.map(part => ("Your award, {part.award}", part.amount))
+  to_payment: List<(Text, Int)> = [
+    ("Your share before tax", share.fixed + share.for_games + share.awards),
     ("Income tax withheld", -tax.income),
     ("Local tax withheld", -tax.local),
     ("Your payment", payment),
   ]
+
+  from_team + from_awards + to_payment
 }
 
 // Names come from the input, and mustn't be able to forge a line or control the terminal.

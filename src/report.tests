@@ -1,3 +1,4 @@
+import ./awards { Award, Winner }
 import ./placing { Placing }
 import ./roster { Member }
 import ./team { Team }
@@ -11,6 +12,7 @@ fn settlement_with_every_text(text: Str) -> Settlement {
     name: text,
     base_prize: 1_000,
     place_percents: [100],
+    awards: [Award { name: text, amount: 100, winners: [Winner { team: text, name: text }] }],
     withholding: Map.of_pairs([(text, Table { brackets: [Bracket { income_percent: 3 }] })]),
     standings: [Placing { place: 1, teams: [team] }],
   }.settle()
