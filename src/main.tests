@@ -685,3 +685,38 @@ test "a statement has the person's own part of each award that they won" with sc
     }
   })
 }
+
+const summary_with_awards = """
+  Seoul Winter Final: prize payouts, in won
+    Base prize        105,000,700
+    From merchandise   12,000,003
+    Pool              117,000,703
+
+  Place  Team          Prize        Fine  Organization     Members  Unallocated  Uncollected fine
+  1      Tigers   56,000,002           0    11,200,000  44,800,002            0                 0
+  2      Cranes   28,000,001   3,000,000     7,500,000  17,500,001            0                 0
+  3-4    Foxes    14,000,000           0             0  14,000,000            0                 0
+  3-4    Magpies  14,000,000  14,000,000             0           0            0         1,000,000
+
+  Award     Team     Winner          Amount
+  MVP       Magpies  Nova         5,000,000
+  Fan Vote           not awarded        700
+
+  Where the pool goes
+    Paid to players and coaches       73,968,083
+    Paid to organizations             18,700,000
+    Withheld: income tax               6,665,390
+    Withheld: local tax                  666,530
+    Retained: fines                   17,000,000
+    Retained: unallocated games pots           0
+    Retained: unawarded prizes               700
+
+  """
+
+test "summary has a table of awards, which the teams' table leaves out" with scenarios {
+  with_tool(() => {
+    awards = [award("MVP", 5_000_000, [("magpies", " NOVA")]), award("Fan Vote", 700, [])]
+    expect run_command("summary -", input: example_with_awards(105_000_700, awards))
+      == CommandResult { stdout: summary_with_awards }
+  })
+}

@@ -2,6 +2,7 @@
 import json { Json }
 import printf
 import unicode
+import ./awards { AwardPayout }
 import ./money { Percent }
 import ./names
 import ./placing { PlacingPayout }
@@ -53,8 +54,9 @@ pub fn summary(settlement: Settlement) -> Text {
     ("Retained: unawarded prizes", totals.unawarded),
   ])
 
+  awards = if settlement.awards.is_empty() { "" } else { award_table(settlement.awards) + "\n" }
   heading("{settlement.name}: prize payouts, in won")
-    + "{sources}\n{team_table(settlement.placings)}\nWhere the pool goes\n{destinations}"
+    + "{sources}\n{team_table(settlement.placings)}\n{awards}Where the pool goes\n{destinations}"
 }
 
 fn team_table(placings: [PlacingPayout]) -> Text {
@@ -81,6 +83,21 @@ fn team_table(placings: [PlacingPayout]) -> Text {
   }
 
   unicode.format_table(rows, [:left, :left, :right, :right, :right, :right, :right, :right])
+}
+
+fn award_table(awards: [AwardPayout]) -> Text {
+  var rows: List<List<Text>> = [["Award", "Team", "Winner", "Amount"]]
+  for award in awards {
+    if award.winners.is_empty() {
+      rows.push([award.name, "", "not awarded", award.amount.with_commas()])
+    }
+
+    for winner in award.winners {
+      rows.push([award.name, winner.team, winner.name, winner.amount.with_commas()])
+    }
+  }
+
+  unicode.format_table(rows, [:left, :left, :left, :right])
 }
 
 // Everyone's statements, with a blank line between them.
