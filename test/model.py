@@ -5,7 +5,9 @@ import os
 import random
 import re
 import subprocess
+from collections import defaultdict
 from fractions import Fraction
+from itertools import zip_longest
 from math import floor
 
 MAX_WON = 2**63 - 1
@@ -37,18 +39,18 @@ def tax(table, column, gross):
     return exact // table["round_down_to"] * table["round_down_to"]
 
 
-def pay_member(member, fixed, for_games, table):
-    gross = fixed + for_games
+def pay_member(member, fixed, for_games, awards, table):
+    gross = fixed + for_games + awards
     income, local = tax(table, "income_percent", gross), tax(table, "local_percent", gross)
     return {
         "member": member,
-        "share": {"fixed": fixed, "for_games": for_games},
+        "share": {"fixed": fixed, "for_games": for_games, "awards": awards},
         "tax": {"income": income, "local": local},
         "payment": gross - income - local,
     }
 
 
-def pay_team(team, prize, tables):
+def pay_team(team, prize, parts, tables):
     members = team["members"]
     fine = min(team["fine"], prize)
     cut = floor((prize - fine) * rate(team["organization_percent"]))
@@ -56,6 +58,7 @@ def pay_team(team, prize, tables):
     *fixed, pot = apportion(prize - fine - cut, fixed_rates + [1 - sum(fixed_rates)])
     games = [member["games"] * rate(member["contract"]["game_percent"]) for member in members]
     for_games = apportion(pot, games) if any(games) else [0] * len(members)
+    awards = [sum(won for _, won in parts[team["name"], member["name"]]) for member in members]
     return {
         "name": team["name"],
         "prize": prize,
@@ -67,31 +70,70 @@ def pay_team(team, prize, tables):
         "unallocated": pot - sum(for_games),
         "statements": [
             pay_member(member, *shares, tables[member["residence"]])
-            for member, *shares in zip(members, fixed, for_games)
+            for member, *shares in zip(members, fixed, for_games, awards)
         ],
     }
+
+
+def name_key(*names):
+    return tuple(" ".join(name.lower().split()) for name in names)
+
+
+def pay_awards(event):
+    spelled = {name_key(*person): person for person in each_person(event)}
+    payouts = []
+    for award in event.get("awards", []):
+        people = [spelled[name_key(winner["team"], winner["name"])] for winner in award["winners"]]
+        winners = [
+            {"team": team, "name": name, "amount": amount}
+            for (team, name), amount in zip(people, apportion(award["amount"], [1] * len(people)))
+        ]
+        payouts.append({"name": award["name"], "amount": award["amount"], "winners": winners})
+    return payouts
+
+
+def each_person(event):
+    teams = [team for placing in event["standings"] for team in placing["teams"]]
+    return [(team["name"], member["name"]) for team in teams for member in team["members"]]
+
+
+def parts_by_person(awards):
+    parts = defaultdict(list)
+    for award in awards:
+        for winner in award["winners"]:
+            parts[winner["team"], winner["name"]].append((award["name"], winner["amount"]))
+    return parts
 
 
 def settle(event):
     from_merchandise = floor(event["merchandise"]["sales"] * rate(event["merchandise"]["percent"]))
     total = event["base_prize"] + from_merchandise
-    prizes = apportion(total, [rate(percent) for percent in event["place_percents"]])
+    amounts, awards = event.get("place_amounts", []), pay_awards(event)
+    rest = total - sum(amounts) - sum(award["amount"] for award in awards)
+    from_rest = apportion(rest, [rate(percent) for percent in event.get("place_percents", [])])
+    prizes = [sum(both) for both in zip_longest(amounts, from_rest, fillvalue=0)]
     pool = {
         "base_prize": event["base_prize"],
         "from_merchandise": from_merchandise,
         "total": total,
         "place_prizes": prizes,
     }
-    placings = []
+    placings, parts = [], parts_by_person(awards)
     for placing in event["standings"]:
         count = len(placing["teams"])
         combined, prizes = sum(prizes[:count]), prizes[count:]
         teams = [
-            pay_team(team, prize, event["withholding"])
+            pay_team(team, prize, parts, event["withholding"])
             for team, prize in zip(placing["teams"], apportion(combined, [1] * count))
         ]
         placings.append({"place": placing["place"], "combined_prize": combined, "teams": teams})
-    return {"name": event["name"], "pool": pool, "placings": placings, "unawarded": sum(prizes)}
+    return {
+        "name": event["name"],
+        "pool": pool,
+        "placings": placings,
+        "awards": awards,
+        "unawarded": sum(prizes) + sum(award["amount"] for award in awards if not award["winners"]),
+    }
 
 
 def each_team(settlement):
@@ -125,7 +167,7 @@ def percent_text(percent):
     return f"{percent:.6f}".rstrip("0").rstrip(".") + "%"
 
 
-def statement_rows(event_name, placing, team, statement):
+def statement_rows(event_name, placing, team, statement, parts):
     member, share = statement["member"], statement["share"]
     finish = ("place " if len(placing["teams"]) == 1 else "tied for places ") + places(placing)
     games = "1 game" if member["games"] == 1 else f"{member['games']:,} games"
@@ -140,6 +182,7 @@ def statement_rows(event_name, placing, team, statement):
         row("For players and coaches", team["roster_total"]),
         row(f"Your fixed share, {fixed_percent}", share["fixed"]),
         row(f"Your share for {games} at {game_percent}", share["for_games"]),
+        *(row(f"Your award, {award}", won) for award, won in parts[team["name"], member["name"]]),
         row("Your share before tax", sum(share.values())),
         row("Income tax withheld", -statement["tax"]["income"]),
         row("Local tax withheld", -statement["tax"]["local"]),
@@ -148,11 +191,22 @@ def statement_rows(event_name, placing, team, statement):
 
 
 def team_row(placing, team):
-    to_members = sum(sum(statement["share"].values()) for statement in team["statements"])
+    shares = [statement["share"] for statement in team["statements"]]
+    to_members = sum(share["fixed"] + share["for_games"] for share in shares)
     return row(
         places(placing), team["name"], team["prize"], team["fine_collected"],
         team["organization_cut"], to_members, team["unallocated"], team["fine_uncollected"],
     )
+
+
+def award_rows(awards):
+    if awards:
+        yield row("Award", "Team", "Winner", "Amount")
+    for award in awards:
+        if not award["winners"]:
+            yield row(award["name"], "not awarded", award["amount"])
+        for winner in award["winners"]:
+            yield row(award["name"], winner["team"], winner["name"], winner["amount"])
 
 
 def summary_rows(settlement):
@@ -165,6 +219,7 @@ def summary_rows(settlement):
         row("Place", "Team", "Prize", "Fine", "Organization", "Members", "Unallocated",
             "Uncollected fine"),
         *(team_row(placing, team) for placing, team in each_team(settlement)),
+        *award_rows(settlement["awards"]),
         row("Where the pool goes"),
         row("Paid to players and coaches", totals["to_members"]),
         row("Paid to organizations", totals["to_organizations"]),
@@ -198,8 +253,10 @@ def check(event):
     summary = read_rows(run(event, "summary"))
     assert summary == summary_rows(settlement), f"the summary differs for {name}"
 
+    parts = parts_by_person(settlement["awards"])
     pages = {
-        (team["name"], statement["member"]["name"]): statement_rows(name, placing, team, statement)
+        (team["name"], statement["member"]["name"]):
+            statement_rows(name, placing, team, statement, parts)
         for placing, team in each_team(settlement)
         for statement in team["statements"]
     }
@@ -260,7 +317,28 @@ def add_thresholds(event):
             table["tax_free_up_to"] = rng.choice(near + [some_won()])
 
 
-def some_event(name, base_prize, tie_sizes, paid_places):
+def some_winners(people):
+    count = min(rng.choice([0, 1, 1, 2, 3, 7]), len(people))
+    retype = rng.choice([str, str.upper, lambda name: f" {name}".replace(" ", "  ")])
+    return [{"team": retype(team), "name": retype(name)} for team, name in rng.sample(people, count)]
+
+
+def add_prizes_in_won(event, places, awards):
+    """Announces part of the pool in won. If it's the whole pool, the percents may be left out."""
+    total, people = settle(event)["pool"]["total"], each_person(event)
+    announced = rng.choice([total, rng.randint(0, total), some_won(total)])
+    cuts = sorted(rng.randint(0, announced) for _ in range(places + awards - 1))
+    amounts = [high - low for low, high in zip([0] + cuts, cuts + [announced])]
+    event["place_amounts"] = sorted(amounts[:places], reverse=True)
+    event["awards"] = [
+        {"name": f"award {i}", "amount": amount, "winners": some_winners(people)}
+        for i, amount in enumerate(amounts[places:])
+    ]
+    if announced == total and rng.choice([True, False]):
+        del event["place_percents"]
+
+
+def some_event(name, base_prize, tie_sizes, paid_places, places_in_won=0, awards=0):
     standings, place = [], 1
     for count in tie_sizes:
         teams = [some_team(f"team {place + i}", rng.randint(1, 8)) for i in range(count)]
@@ -274,6 +352,8 @@ def some_event(name, base_prize, tie_sizes, paid_places):
         "withholding": {"KR": some_table(), "US": some_table()},
         "standings": standings,
     }
+    if places_in_won or awards:
+        add_prizes_in_won(event, places_in_won, awards)
     add_thresholds(event)
     return event
 
@@ -282,5 +362,12 @@ for number in range(300):
     ties = [rng.randint(1, 4) for _ in range(rng.randrange(5))]
     check(some_event(f"event {number}", some_won(), ties, rng.randint(1, 8)))
 
+for number in range(300):
+    ties = [rng.randint(1, 4) for _ in range(rng.randrange(5))]
+    in_won = {"places_in_won": rng.randrange(9), "awards": rng.randrange(5)}
+    check(some_event(f"event {number} in won", some_won(), ties, rng.randint(1, 8), **in_won))
+
 # A knockout of 16,384 teams, for the largest pool.
-check(some_event("the open", MAX_WON, [1] + [2**stage for stage in range(14)], 10_000))
+knockout = [1] + [2**stage for stage in range(14)]
+check(some_event("the open", MAX_WON, knockout, 10_000))
+check(some_event("the open in won", MAX_WON, knockout, 10_000, places_in_won=20_000, awards=20_000))
