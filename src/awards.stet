@@ -2,6 +2,7 @@
 import ./money { Won }
 import ./names { Name }
 import ./placing { Placing }
+import ./team { Team }
 
 // A member of a team in the standings.
 pub data Winner { team: Text, name: Text }
@@ -63,9 +64,21 @@ pub spec fn Award.has_valid_winners(self, standings: [Placing]) -> Bool {
     and every winner in @winners { winner.is_found_in(standings) }
 }
 
+pub spec fn Award.is_won_by(self, team: Str, name: Str) -> Bool {
+  any winner in @winners {
+    names.key(winner.team) == names.key(team) and names.key(winner.name) == names.key(name)
+  }
+}
+
 pub spec fn are_valid(awards: [Award], standings: [Placing]) -> Bool {
   awards.all_distinct(award => names.key(award.name))
     and every award in awards { award.has_valid_winners(standings) }
+}
+
+pub spec fn WinnerPayout.is_paid_to(self, winner: Winner, standings: [Placing]) -> Bool {
+  names.key(@team) == names.key(winner.team)
+    and names.key(@name) == names.key(winner.name)
+    and is_listed(standings, @team, @name)
 }
 
 // Says that the payout goes to the award's own winners, in their order.
@@ -74,9 +87,7 @@ pub spec fn AwardPayout.pays_each_winner(self, award: Award, standings: [Placing
     and @amount == award.amount
     and @winners.size == award.winners.size
     and every i, paid in @winners {
-      names.key(paid.team) == names.key(award.winners[i].team)
-        and names.key(paid.name) == names.key(award.winners[i].name)
-        and is_listed(standings, paid.team, paid.name)
+      paid.is_paid_to(award.winners[i], standings)
         and paid.amount == money.equal_share(award.amount, award.winners.size, i)
     }
 }
@@ -100,6 +111,12 @@ internal fn pay(awards: [Award], standings: [Placing]) -> List<AwardPayout> {
     }
   }
 
+  claim if succeeds {
+    result.sum(award => award.winners.sum(winner => winner.amount))
+        + result.sum(award => award.unawarded())
+      == awards.sum(award => award.amount)
+  }
+
   // Comparing names is slow, so a tournament without awards shouldn't pay for a directory.
   if awards.is_empty() { return [] }
   people = directory_of(standings)
@@ -107,18 +124,38 @@ internal fn pay(awards: [Award], standings: [Placing]) -> List<AwardPayout> {
   var award_names = Set<Text>(), payouts = List<AwardPayout>()
   for i, award in awards {
     invariant award_names.keys() == awards[..i].map(seen => names.key(seen.name))
+    invariant payouts.size == i
+    invariant every j in 0..i { awards[j].has_valid_winners(standings) }
+    invariant every j, payout in payouts {
+      payout.pays_each_winner(awards[j], standings) and payout.is_shared_equally()
+    }
 
     if not award_names.add(names.key(award.name)) { fail AwardMistake.repeated_award(award.name) }
-    payouts.push(award.pay(people))
+    payouts.push(award.pay(people, proof_only(standings)))
   }
 
   payouts
 }
 
-fn Award.pay(self, people: Directory) -> AwardPayout {
+fn Award.pay(self, people: Directory, standings: ProofOnly<[Placing]>) -> AwardPayout {
+  proved require is_directory_of(people, standings)
+  claim succeeds == @has_valid_winners(standings)
+  claim if succeeds { result.pays_each_winner(self, standings) }
+  claim if succeeds { result.is_shared_equally() }
+
   var keys = Set<(Text, Text)>(), winners = List<WinnerPayout>()
   for i, winner in @winners {
-    invariant keys.keys() == @winners[..i].map(seen => seen.key())
+    invariant keys.keys() == @winners[..i].map(seen => (names.key(seen.team), names.key(seen.name)))
+    invariant every j in 0..i { @winners[j].is_found_in(standings) }
+    invariant winners.size == i
+    invariant every j, paid in winners { paid.is_paid_to(@winners[j], standings) }
+    invariant every j, paid in winners {
+      paid.amount == money.equal_share(@amount, @winners.size, j)
+    }
+
+    invariant i == 0
+      or winners.sum(paid => paid.amount)
+        == @amount / @winners.size * i + min(i, @amount % @winners.size)
 
     key = winner.key()
     person = people.get(key) else fail AwardMistake.unknown_winner(@name, winner)
@@ -133,11 +170,48 @@ fn Award.pay(self, people: Directory) -> AwardPayout {
 // Everyone as they're spelled in the standings, by their key.
 type Directory = Map<(Text, Text), Winner>
 
+spec fn has_no_stranger(people: Directory, standings: [Placing]) -> Bool {
+  every key, person in people {
+    key == (names.key(person.team), names.key(person.name))
+      and is_listed(standings, person.team, person.name)
+  }
+}
+
+spec fn has_team(people: Directory, team: Team) -> Bool {
+  every member in team.members { people.has((names.key(team.name), names.key(member.name))) }
+}
+
+spec fn is_directory_of(people: Directory, standings: [Placing]) -> Bool {
+  has_no_stranger(people, standings)
+    and standings.all(placing => placing.teams.all(team => has_team(people, team)))
+}
+
 fn directory_of(standings: [Placing]) -> Directory {
+  claim is_directory_of(result, standings)
+
   var people: Directory = Map()
-  for placing in standings {
-    for team in placing.teams {
-      for member in team.members {
+  for at, placing in standings {
+    invariant has_no_stranger(people, standings)
+    invariant every i in 0..at {
+      every done in standings[i].teams { has_team(people, done) }
+    }
+
+    for seat, team in placing.teams {
+      invariant has_no_stranger(people, standings)
+      invariant every i in 0..at {
+        every done in standings[i].teams { has_team(people, done) }
+      }
+
+      invariant every i in 0..seat { has_team(people, placing.teams[i]) }
+
+      spec before = people
+      for row, member in team.members {
+        invariant has_no_stranger(people, standings)
+        invariant every key, _ in before { people.has(key) }
+        invariant every i in 0..row {
+          people.has((names.key(team.name), names.key(team.members[i].name)))
+        }
+
         person = Winner { team: team.name, name: member.name }
         people[person.key()] = person
       }

@@ -1,5 +1,4 @@
 import ./roster { Member }
-import ./team { Team }
 
 fn team_of(name: Name, members: [Str]) -> Team {
   Team {

@@ -11,13 +11,14 @@ pub type PlacePercents = List<Percent>
   where it.sum(percent => i128(percent.units)) == whole, "must add up to 100",
     never_rises(it), "a percent can't be larger than the one before it"
 
+fn never_rises(percents: [Percent]) -> Bool {
+  every i in 1..percents.size { percents[i] <= percents[i - 1] }
+}
+
 // The prize that's announced in won for each place, starting with first place.
 pub type PlaceAmounts = List<Won>
-  where never_rises(it), "an amount can't be larger than the one before it"
-
-fn never_rises<T: Ordered>(places: [T]) -> Bool {
-  every i in 1..places.size { places[i] <= places[i - 1] }
-}
+  where (every i in 1..it.size { it[i] <= it[i - 1] }),
+    "an amount can't be larger than the one before it"
 
 pub type Pool {
   pub readonly base_prize: Won,
@@ -100,6 +101,10 @@ internal fn Pool.new(
 }
 
 fn split_rest(rest: Won, percents: PlacePercents?) -> List<Won> {
+  claim if succeeds {
+    every i in 1..result.size { result[i] <= result[i - 1] + 1 }
+  }
+
   if percents is some(given) {
     return money.split(rest, given.map(percent => percent.units))
   }
@@ -111,6 +116,7 @@ fn split_rest(rest: Won, percents: PlacePercents?) -> List<Won> {
 // A place that's past the end of one list has only what the other gives it.
 fn add_by_place(amounts: [Won], parts: [Won]) -> List<Won> {
   proved require amounts.sum() + parts.sum() <= Int.max_value()
+  claim result.sum() == amounts.sum() + parts.sum()
 
   List.filled_by(
     max(amounts.size, parts.size),
@@ -120,7 +126,15 @@ fn add_by_place(amounts: [Won], parts: [Won]) -> List<Won> {
 
 // Returns the prizes for the places after the first `ahead`. A place past the table has no prize.
 pub fn Pool.prizes_after(self, ahead: Size) -> [Won] {
-  claim result.sum() <= @total
+  claim result.sum() <= @place_prizes.sum() <= @total
 
   @place_prizes[min(ahead, @place_prizes.size)..]
+}
+
+// Adds up the prizes for `count` places, after the first `ahead`.
+internal fn Pool.combined_prize(self, ahead: Size, count: Size) -> Won {
+  claim never panics
+  claim terminates
+
+  @prizes_after(ahead).first_items(count).sum()
 }

@@ -68,9 +68,49 @@ pub spec fn is_statement_of(
     and statement.tax == rates.tax_on(gross)
 }
 
+// Says that this is what the team is paid for its prize and its members' awards.
+pub spec fn TeamPayout.follows_terms(self, team: Team, tables: Tables) -> Bool {
+  opaque
+
+  awards = @statements.map(statement => statement.share.awards)
+  awards.size == team.members.size
+    and @prize + awards.sum() <= Int.max_value()
+    and team.pay(@prize, awards, tables) returns payout
+    and self == payout
+}
+
+// Says that the cut and the members' shares of the prize are worked out without any awards.
+pub spec fn TeamPayout.adds_awards_last(self, team: Team, tables: Tables) -> Bool {
+  opaque
+
+  after_fine = max(@prize - team.fine, 0)
+  @name == team.name
+    and @organization_cut == after_fine * team.organization_percent.units / whole
+    and @roster_total == after_fine - @organization_cut
+    and @statements.size == team.members.size
+    and every i, statement in @statements {
+      roster.divide(@roster_total, team.members).shares.get(i) is some(from_team)
+        and is_statement_of(
+          statement,
+          team.members[i],
+          Share { ..from_team, awards: statement.share.awards },
+          tables,
+        )
+    }
+}
+
+// Says that each of the team's members has their own total of awards.
+pub spec fn TeamPayout.gives_awards(self, team: Team, awards: [Won]) -> Bool {
+  @name == team.name
+    and @statements.size == team.members.size == awards.size
+    and every i, statement in @statements {
+      statement.member == team.members[i] and statement.share.awards == awards[i]
+    }
+}
+
 // `awards` has each member's total of individual awards, in the roster's order.
 internal fn Team.pay(self, prize: Won, awards: [Won], tables: Tables) -> TeamPayout {
-  require awards.size == @members.size, prize + awards.sum() <= Int.max_value()
+  proved require awards.size == @members.size, prize + awards.sum() <= Int.max_value()
 
   spec after_fine = max(prize - @fine, 0)
   claim fails == @members.any(member => not tables.has(member.residence))
@@ -107,6 +147,8 @@ internal fn Team.pay(self, prize: Won, awards: [Won], tables: Tables) -> TeamPay
       )
     }
   }
+
+  claim if succeeds { result.adds_awards_last(self, tables) }
 
   // Someone whose whole share is within their own table's threshold is paid all of it.
   claim if succeeds {
@@ -154,4 +196,16 @@ internal fn Team.pay(self, prize: Won, awards: [Won], tables: Tables) -> TeamPay
     unallocated: division.unallocated,
     statements,
   }
+}
+
+pub proof fn same_terms_pay_the_same(a: TeamPayout, b: TeamPayout, team: Team, tables: Tables) {
+  require a.follows_terms(team, tables), b.follows_terms(team, tables), a.prize == b.prize
+  require a.statements.size == b.statements.size
+  require every i, statement in a.statements {
+    statement.share.awards == b.statements[i].share.awards
+  }
+
+  claim a == b
+
+  prove a.statements.map(each => each.share.awards) == b.statements.map(each => each.share.awards)
 }

@@ -1,4 +1,6 @@
 // The library's entry point: `settle` takes a tournament from its pool to everyone's payment.
+part proofs/tournament
+
 import json { Json }
 import ./awards { Award, AwardMistake, AwardPayout }
 import ./money { Won }
@@ -6,8 +8,8 @@ import ./names
 import ./placing { Placing, PlacingPayout }
 import ./prizes { Merchandise, PlaceAmounts, PlacePercents, Pool, PoolMismatch, PoolTooLarge }
 import ./roster { Member }
-import ./team { Team, UnknownResidence }
-import ./winnings { Winnings, total_won }
+import ./team { Team, UnknownResidence, same_terms_pay_the_same }
+import ./winnings { Winnings, total_won, won_by_members }
 import ./withholding { Tables }
 
 pub data Tournament {
@@ -36,6 +38,9 @@ pub type Settlement {
   pub readonly unawarded: Won,  // For places that no team occupies, and awards that nobody won.
 }
   claim @accounted_for() == @pool.total
+  claim @pool.place_prizes.sum() + @awards.sum(award => award.amount) == @pool.total
+  // allow(slow-guard): only reading a settlement back would test this, and no command does that.
+  claim every placing in @placings { has_awards(placing, @awards) }
 
 pub Settlement is Json
 
@@ -61,6 +66,15 @@ pub ListedTwice is Shown {
 // All that's paid, withheld or retained.
 pub spec fn Settlement.accounted_for(self) -> Int {
   @placings.sum(placing => placing.accounted_for()) + @unawarded
+}
+
+// Says that each person's share has all of their parts of the awards, and nobody else's.
+pub spec fn has_awards(placing: PlacingPayout, payouts: [AwardPayout]) -> Bool {
+  every team in placing.teams {
+    every statement in team.statements {
+      statement.share.awards == total_won(payouts, team.name, statement.member.name)
+    }
+  }
 }
 
 // Says that the placing's teams equally share the prizes for the places that they occupy.
@@ -94,24 +108,23 @@ pub spec fn has_distinct_names(teams: [Team]) -> Bool {
     and every team in teams { team.members.all_distinct(member => names.key(member.name)) }
 }
 
-internal fn Tournament.pool(self) -> Pool {
-  for_awards = @awards.map(award => award.amount)
-  Pool(@base_prize, @merchandise, @place_amounts, @place_percents, for_awards)
-}
-
 pub fn Tournament.settle(self) -> Settlement
     fails ListedTwice | PoolTooLarge | PoolMismatch | AwardMistake | WrongPlace | UnknownResidence {
   claim never panics
   claim terminates
 
+  spec set_aside = @awards.map(award => award.amount)
+
   // Nothing is refused without one of these reasons.
   claim succeeds
-    == (@pool() returns _
+    == (Pool(@base_prize, @merchandise, @place_amounts, @place_percents, set_aside) returns _
       and has_distinct_names(all_teams(@standings))
       and awards.are_valid(@awards, @standings)
       and every i, placing in @standings { is_payable(placing, @standings[..i], @withholding) })
 
-  claim if succeeds { result.pool == @pool() }
+  claim if succeeds {
+    result.pool == Pool(@base_prize, @merchandise, @place_amounts, @place_percents, set_aside)
+  }
 
   claim if succeeds { result.name == @name }
   claim if succeeds { result.placings.size == @standings.size }
@@ -129,9 +142,15 @@ pub fn Tournament.settle(self) -> Settlement
   }
 
   if listed_twice(@standings) is some(mistake) { fail mistake }
-  pool = @pool()
+  award_amounts = @awards.map(award => award.amount)
+  pool = Pool(@base_prize, @merchandise, @place_amounts, @place_percents, award_amounts)
   award_payouts = awards.pay(@awards, @standings)
   winnings = Winnings(award_payouts)
+  proof every_part_is_paid_once(award_payouts, @standings)
+  prove pool.place_prizes.sum()
+      + @standings.sum(placing => won_in(award_payouts, placing))
+      + award_payouts.sum(award => award.unawarded())
+    == pool.total
 
   var placings = List<PlacingPayout>(), teams_ahead: Size = 0
   for i, placing in @standings {
@@ -143,20 +162,32 @@ pub fn Tournament.settle(self) -> Settlement
     }
 
     invariant placings.sum(payout => payout.accounted_for()) + pool.prizes_after(teams_ahead).sum()
-      == pool.total
+      == pool.place_prizes.sum() + @standings[..i].sum(done => won_in(award_payouts, done))
+    invariant every payout in placings { has_awards(payout, award_payouts) }
 
     if placing.place != teams_ahead + 1 {
       fail WrongPlace { given: placing.place, expected: teams_ahead + 1 }
     }
 
-    combined_prize = pool.prizes_after(teams_ahead).first_items(placing.teams.size).sum()
-    won = placing.teams.map(team => winnings.totals_in(team))
+    combined_prize = pool.combined_prize(teams_ahead, placing.teams.size)
+    won = winnings.totals(placing.teams)
+
+    prove won.sum(own => own.sum()) == won_in(award_payouts, placing)
+    prove combined_prize + won.sum(own => own.sum()) <= Int.max_value()
+    prove every j, team in placing.teams { won[j].size == team.members.size }
     placings.push(placing.pay(combined_prize, won, @withholding))
+    proof totals_reach_shares(placings[i], placing, won, award_payouts)
     teams_ahead += placing.teams.size
   }
 
-  unawarded = pool.prizes_after(teams_ahead).sum() + award_payouts.sum(award => award.unawarded())
+  unawarded = total_unawarded(pool.prizes_after(teams_ahead), award_payouts)
   Settlement { name: @name, pool, placings, awards: award_payouts, unawarded }
+}
+
+fn total_unawarded(empty_places: [Won], payouts: [AwardPayout]) -> Won {
+  proved require empty_places.sum() + payouts.sum(award => award.unawarded()) <= Int.max_value()
+
+  empty_places.sum() + payouts.sum(award => award.unawarded())
 }
 
 // A row that was pasted twice would be paid twice, out of other people's money.
@@ -216,5 +247,67 @@ pub proof fn other_teams_change_nothing(a: Tournament, b: Tournament, at: Size, 
 
   claim if a.settle() returns first and b.settle() returns second {
     first.placings[at].teams[seat] == second.placings[at].teams[seat]
+  }
+
+  if a.settle() returns first and b.settle() returns second {
+    team = a.standings[at].teams[seat]
+    (one, other) = (first.placings[at].teams[seat], second.placings[at].teams[seat])
+    prove one.adds_awards_last(team, a.withholding)
+    prove other.adds_awards_last(team, a.withholding)
+    prove has_awards(first.placings[at], first.awards)
+    prove has_awards(second.placings[at], second.awards)
+    prove every i, member in team.members {
+      one.statements[i].member == member and other.statements[i].member == member
+    }
+
+    prove every i, member in team.members {
+      one.statements[i].share.awards == other.statements[i].share.awards
+    } by {
+      wins_the_same(a, b, first.awards, second.awards, team.name, member.name)
+    }
+
+    same_terms_pay_the_same(one, other, team, a.withholding)
+  }
+}
+
+// Who wins an award never changes what any other person or any organization receives. The two
+// tournaments differ only in their awards, whose amounts are the same.
+pub proof fn other_winners_change_nothing(
+  a: Tournament,
+  b: Tournament,
+  at: Size,
+  seat: Size,
+  row: Size,
+) {
+  require identical(b, Tournament { ..a, awards: b.awards })
+  require a.awards.map(award => award.amount) == b.awards.map(award => award.amount)
+  require at < a.standings.size, seat < a.standings[at].teams.size
+  require row < a.standings[at].teams[seat].members.size
+
+  spec team = a.standings[at].teams[seat]
+  spec name = team.members[row].name
+  spec is_bystander = every i, award in a.awards {
+    award == b.awards[i]
+      or not (award.is_won_by(team.name, name) or b.awards[i].is_won_by(team.name, name))
+  }
+
+  claim if a.settle() returns first and b.settle() returns second {
+    (one, other) = (first.placings[at].teams[seat], second.placings[at].teams[seat])
+    one.organization_cut == other.organization_cut
+      and if is_bystander { one.statements[row] == other.statements[row] }
+  }
+
+  if a.settle() returns first and b.settle() returns second {
+    prove first.pool == second.pool
+    prove first.placings[at].teams[seat].prize == second.placings[at].teams[seat].prize
+    prove first.placings[at].teams[seat].adds_awards_last(team, a.withholding)
+    prove second.placings[at].teams[seat].adds_awards_last(team, a.withholding)
+    prove has_awards(first.placings[at], first.awards)
+    prove has_awards(second.placings[at], second.awards)
+    if is_bystander {
+      wins_the_same(a, b, first.awards, second.awards, team.name, name)
+      prove first.placings[at].teams[seat].statements[row].share.awards
+        == second.placings[at].teams[seat].statements[row].share.awards
+    }
   }
 }
