@@ -146,7 +146,6 @@ fn Award.pay(self, people: Directory, standings: ProofOnly<[Placing]>) -> AwardP
   var keys = Set<(Text, Text)>(), winners = List<WinnerPayout>()
   for i, winner in @winners {
     invariant keys.keys() == @winners[..i].map(seen => (names.key(seen.team), names.key(seen.name)))
-    invariant every j in 0..i { @winners[j].is_found_in(standings) }
     invariant winners.size == i
     invariant every j, paid in winners { paid.is_paid_to(@winners[j], standings) }
     invariant every j, paid in winners {

@@ -206,6 +206,4 @@ pub proof fn same_terms_pay_the_same(a: TeamPayout, b: TeamPayout, team: Team, t
   }
 
   claim a == b
-
-  prove a.statements.map(each => each.share.awards) == b.statements.map(each => each.share.awards)
 }

@@ -44,6 +44,9 @@ pub fn Totals.new(settlement: Settlement) -> Totals {
   var totals = Totals { unawarded: settlement.unawarded }
   for placing in settlement.placings {
     spec before = totals.sum()
+
+    // This makes it quick to prove that no total overflows.
+    prove before + placing.accounted_for() <= settlement.pool.total
     for j, team in placing.teams {
       invariant totals.sum() == before + placing.teams[..j].sum(done => done.accounted_for())
 

@@ -109,12 +109,5 @@ fn Winnings.totals_in(self, team: Team) -> List<Won> {
 proof fn parts_add_up(awards: [AwardPayout], team: Str, name: Str) {
   claim parts_won(awards, team, name).sum(part => part.amount) == total_won(awards, team, name)
 
-  if awards.last() is some(last) {
-    parts_add_up(awards[..awards.size - 1], team, name)
-    filter_sum(
-      last.winners,
-      winner => winner.team == team and winner.name == name,
-      winner => winner.amount,
-    )
-  }
+  if awards.last() is some(last) { parts_add_up(awards[..awards.size - 1], team, name) }
 }

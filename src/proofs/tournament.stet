@@ -96,6 +96,7 @@ proof fn sum_by_parts(payouts: [AwardPayout]) {
   if payouts.size > 0 { sum_by_parts(payouts[..payouts.size - 1]) }
 }
 
+// What everyone in the standings has won adds up to what the awards gave out.
 proof fn every_part_is_paid_once(payouts: [AwardPayout], standings: [Placing]) {
   require has_distinct_names(all_teams(standings))
   require every award in payouts {
@@ -109,8 +110,8 @@ proof fn every_part_is_paid_once(payouts: [AwardPayout], standings: [Placing]) {
   sum_by_parts(payouts)
   teams = all_teams(standings)
   parts = all_parts(payouts)
-  prove every part in parts { is_listed(standings, part.team, part.name) }
   prove every part in parts { teams.sum(team => worth_to_team(part, team)) == part.amount } by {
+    // Some team has the winner, and no second team or member has the same name.
     listed_in_a_team(standings, part)
     reaches_one_team(part, teams)
   }
@@ -173,16 +174,6 @@ spec fn won_from(payout: AwardPayout, team: Text, name: Text) -> Int {
   payout.winners.sum(part => worth_to(part, team, name))
 }
 
-proof fn same_parts(one: [WinnerPayout], other: [WinnerPayout], team: Text, name: Text) {
-  require one.size == other.size
-  require every i, part in one { worth_to(part, team, name) == worth_to(other[i], team, name) }
-  claim one.sum(part => worth_to(part, team, name)) == other.sum(part => worth_to(part, team, name))
-
-  if one.size > 0 {
-    same_parts(one[..one.size - 1], other[..one.size - 1], team, name)
-  }
-}
-
 proof fn same_from_award(
   one: AwardPayout,
   other: AwardPayout,
@@ -194,13 +185,6 @@ proof fn same_from_award(
   require is_spelled_right(one, a, team, name), is_spelled_right(other, b, team, name)
   require a == b or not (a.is_won_by(team, name) or b.is_won_by(team, name))
   claim won_from(one, team, name) == won_from(other, team, name)
-
-  if a == b {
-    same_parts(one.winners, other.winners, team, name)
-  } else {
-    prove every part in one.winners { worth_to(part, team, name) == 0 }
-    prove every part in other.winners { worth_to(part, team, name) == 0 }
-  }
 }
 
 proof fn same_total(first: [AwardPayout], second: [AwardPayout], team: Text, name: Text) {
@@ -219,6 +203,7 @@ spec fn pays_awards(payouts: [AwardPayout], event: Tournament) -> Bool {
     and every i, payout in payouts { payout.pays_each_winner(event.awards[i], event.standings) }
 }
 
+// A person's total is the same in two tournaments, if they won none of the awards that differ.
 proof fn wins_the_same(
   a: Tournament,
   b: Tournament,
@@ -238,6 +223,8 @@ proof fn wins_the_same(
 
   prove every i, one in first { won_from(one, team, name) == won_from(second[i], team, name) } by {
     spells_right(one, a.awards[i], a.standings, team, name)
+
+    // The other standings may spell other people differently, but not this person.
     spells_right(second[i], b.awards[i], b.standings, team, name)
     same_from_award(one, second[i], a.awards[i], b.awards[i], team, name)
   }
