@@ -231,3 +231,37 @@ test "an award and a share are taxed as one sum, with one threshold" {
   expect taxes_and_payments(50_000) == [(0, 0, 250_000), (0, 0, 200_000)]
   expect taxes_and_payments(50_001) == [(10_000, 1_000, 239_001), (0, 0, 200_000)]
 }
+
+test "a winner has all of an award, whatever their terms, and no namesake has any" (
+  amount: u32,
+  fine: Won,
+  cut: Percent,
+  member: Member,
+) {
+  var event = final([(1, 1), (2, 2)])
+  event.base_prize += amount
+  event.awards = [Award { name: "MVP", amount, winners: [] }]
+  event.withholding[member.residence] = Table { brackets: [Bracket { income_percent: 20 }] }
+  members: List<Member> = [player("Frost"), Member { ..member, name: "Dawn" }]
+  event.standings[1].teams[1] = Team { name: "Tigers", fine, organization_percent: cut, members }
+  var expected = event.settle()
+
+  event.awards[0].winners = [Winner { team: "Tigers", name: "Dawn" }]
+  changed = event.settle()
+  (before, after) = (expected.placings[1].teams[1], changed.placings[1].teams[1])
+  dawn = after.statements[1]
+  expect dawn.payment + dawn.tax.income
+    == before.statements[1].payment + before.statements[1].tax.income + amount
+  expect (after.organization_cut, after.statements[0])
+    == (before.organization_cut, before.statements[0])
+
+  expected.placings[1].teams[1] = after
+  expect changed.placings == expected.placings
+}
+
+test "a settlement that was written before there were awards can still be read" {
+  settlement = final([(1, 2)]).settle()
+  written = json.encode(settlement).replace(`,"awards":0`, "").replace(`,"awards":[]`, "")
+  expect not written.contains("awards")
+  expect json.decode<Settlement>(written) == settlement
+}
