@@ -1,7 +1,7 @@
 # Tournament Prize Payouts
 
-A Stet library that takes an esports prize pool through tied placings, fines, team contracts and
-withholding to each player's payment, in whole won. A small command drives it.
+A Stet library that takes an esports prize pool through tied placings, fines, team contracts,
+individual awards and withholding to each player's payment, in whole won. A small command drives it.
 
 ## Running it
 
@@ -33,13 +33,15 @@ line or an unreadable file, and 3 if any of its output was lost, as to a full di
 
 Start from [examples/final.json](examples/final.json), whose tax rates are only illustrations.
 Amounts are whole won, up to 2^63 - 1. Percents run from 0 to 100, with up to six decimal places.
-A field is required unless it has a default, in parentheses. A team's or a member's name can't be
-blank.
+A field is required unless it has a default, in parentheses. The name of a team, a member or an
+award can't be blank.
 
 | Object | Fields |
 |-|-|
-| tournament | `name`, `base_prize`, `merchandise` (none), `place_percents`, which add up to 100 and never rise from one place to the next, `withholding`, a table for each residence, and `standings`, a list of placings from first to last |
+| tournament | `name`, `base_prize`, `merchandise` (none), `place_amounts` (empty), in won from first place down, `place_percents`, which add up to 100, `awards` (empty), `withholding`, a table for each residence, and `standings`, a list of placings from first to last |
 | merchandise | `sales`, and the `percent` of them that joins the pool |
+| award | `name`, which no other award has, `amount`, and `winners`, which may be empty, and lists nobody twice |
+| winner | `team` and `name`, of any member in the standings |
 | placing | `place`, and its `teams`, of which there are several in a tie. After two teams tie in place 3, the next place is 5 |
 | team | `name`, `fine` (0), `organization_percent`, `members`, of which there's at least one |
 | member | `name`, `role`, which is `player`, `substitute` or `coach`, `residence`, `games`, `contract` (its defaults) |
@@ -47,28 +49,43 @@ blank.
 | table | `brackets`, rising from 0 won, `round_down_to` (1), and `tax_free_up_to` (0), its threshold |
 | bracket | `over` (0), `income_percent`, `local_percent` (0). Both rates apply to the share, so 3.3% is 3 and 0.3 |
 
+Neither `place_amounts` nor `place_percents` may rise from one place to the next, and either may be
+the longer. `place_percents` may be left out if the amounts and awards use up the pool exactly.
+This announces three prizes and an award in won, and gives the rest of the pool to the top two:
+
+    "place_amounts": [40000000, 25000000, 15000000],
+    "place_percents": [70, 30],
+    "awards": [
+      { "name": "MVP", "amount": 5000000, "winners": [{ "team": "Tigers", "name": "Echo" }] }
+    ],
+
 ## How the money moves
 
-1. The **pool** is the base prize and the share of merchandise sales, rounded down. It's split among
-   the places by `place_percents`.
+1. The **pool** is the base prize and the share of merchandise sales, rounded down. All place amounts
+   and awards come out of it first, won or not. A **place's prize** is its amount, plus its percent
+   of the rest.
 2. **Tied teams** share the prizes for the places that they occupy. Odd won go to those listed first.
 3. A team's **fine** comes out of its prize, as far as the prize goes.
 4. The **organization's cut** is its percent of what's left, rounded down.
 5. Each member gets their **fixed percent** of the rest. What remains is the **games pot**, which is
    split in proportion to `games` times `game_percent`.
-6. **Tax** is withheld from each member's share by their residence's table. Nothing is withheld from
+6. The winners of an **award** share it equally, and odd won go to those listed first in `winners`.
+   Each part joins the winner's share from that team, and no fine, organization or teammate takes
+   any. It has its own line on their statement, and a row in the summary's table of awards.
+7. **Tax** is withheld from each member's share by their residence's table. Nothing is withheld from
    a share of at most `tax_free_up_to`. A larger one is taxed whole, so one won more of share can
    mean a smaller payment. A bracket taxes only the part of the share that lies in it, and each of
    the two taxes is rounded down to `round_down_to`.
 
-The arena retains fines, the prizes for empty places (*unawarded*), and the games pot of a team in
-which nobody's games count (*unallocated*). [NOTES.md](NOTES.md) has the rules that the brief
-doesn't give.
+The arena retains fines, the prizes for empty places and awards with no winners (*unawarded*), and
+the games pot of a team in which nobody's games count (*unallocated*). [NOTES.md](NOTES.md) has the
+rules that the brief doesn't give.
 
 People are known only by name, which has two limits:
 
 - Each team's payment to a person is taxed by itself, with its own threshold and brackets. A coach
-  of two teams is taxed on each share, and never on their sum.
+  of two teams is taxed on each share, and never on their sum. An award that lists them under both
+  teams gives them two parts.
 - Names that only look alike, as with full-width or Cyrillic letters, belong to different people or
   teams, and both are paid.
 
@@ -91,9 +108,9 @@ fn print_payments(source: [u8]) {
 ```
 
 A `Tournament` can also be built as a record, as in src/totals.tests. `settle` fails with
-`ListedTwice`, `PoolTooLarge`, `WrongPlace` or `UnknownResidence`. A settlement's fields are
-read-only. `Totals(settlement)` adds up where the money goes, and `summary`, `all_statements`,
-`statement_for` and `as_json` write what the command prints.
+`ListedTwice`, `PoolTooLarge`, `PoolMismatch`, `AwardMistake`, `WrongPlace` or `UnknownResidence`. A
+settlement's fields are read-only. `Totals(settlement)` adds up where the money goes, and `summary`,
+`all_statements`, `statement_for` and `as_json` write what the command prints.
 
 ## What's proved, and what's tested
 
@@ -107,6 +124,12 @@ Proved, for every settlement that `settle` returns:
   as the input is still accepted.
 - The pool, fines, cuts, games pots and taxes are exactly as described above. Each place's prize,
   fixed share and part of a games pot is less than one won from its exact proportion.
+- No place's prize is less than its announced amount.
+- An award's winners get all of it before tax, equally to within one won, whatever the fines, cuts
+  and contracts. The odd won go to those listed first. A person's awards and their share from that
+  team are taxed as one sum.
+- Giving an award to other winners, or to nobody, changes no organization's cut, and no amount on the
+  statement of anyone who's in neither list.
 - Nothing is withheld from a share at or under its table's threshold, and a larger share is taxed
   exactly as if there were no threshold.
 - No place's prize is more than one won larger than that of the place above it.
@@ -114,13 +137,15 @@ Proved, for every settlement that `settle` returns:
 - Every team has one payout, in its own name, with at least one statement. Every member has one
   statement, taxed by their own residence's table.
 - The amounts on a statement add up, from the team's prize to the members' part, and from the
-  person's shares to their payment.
+  person's shares and awards to their payment.
 - A search by team and name finds everyone who has a statement, and never gives someone else's.
 
 Also proved:
 
 - `settle` refuses a pool that's too large, a wrong place, a residence with no table, a team that's
-  listed twice and a member who's listed twice in one team. It settles every other tournament.
+  listed twice and a member who's listed twice in one team. It refuses a pool that's short of the
+  amounts and awards, a rest with no percents, two awards of one name, and a winner who isn't on that
+  team or is listed twice in one award. It settles every other tournament.
 - `settle` always ends, and neither it nor `Totals` can panic. No calculation or index in src/ can go
   out of range.
 - The program exits with 0 exactly when its output was written, and with 3 exactly when that failed,
@@ -138,16 +163,19 @@ Only tested:
   panic.
 - Which names are the same or blank, and that a table's brackets have to start from 0 won.
 - The summary, a statement's heading and layout, which of its amounts has which label, that
-  `statements` prints everyone's, and that a statement names no teammate.
+  `statements` prints everyone's, and that a statement names no teammate, no other winner, and no
+  award that the person didn't win.
 - That a name can't add a line to a report, or control the terminal.
 - That a command, or a function of payouts.stet, gives the report that was asked for.
-- Which mistake a refusal names, what the help says, and the exit code for a wrong command line.
+- Which mistake a refusal names and the figure that it prints, what the help says, and the exit code
+  for a wrong command line.
 - Who gets an odd won in a split by percents or games, and that it never puts a place's prize above
   a higher place's.
 
 test/model.py compares all four commands of the built program with a model in exact fractions, on
-300 random tournaments and one of 16,384 teams with the largest pool.
+600 random tournaments and two of 16,384 teams with the largest pool. About half of them have place
+amounts or awards.
 
-Checked at run time: the ranges, sums and names under "The input", that the places' percents never
-rise, and that a team has members. JSON that breaks one of these is refused with the field's path,
-and a caller's code that builds such a value panics.
+Checked at run time: the ranges, sums and blank names under "The input", that the places' percents and
+amounts never rise, and that a team has members. JSON that breaks one of these is refused with the
+field's path, and a caller's code that builds such a value panics.
