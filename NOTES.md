@@ -1,29 +1,35 @@
 # Notes
 
 ## Open question
-- Can one award list the same name under two teams? A winner is a team and a name, so these count as
-  two winners, as two players named Kim should. But then a coach of two teams who's listed under
-  both gets two parts, and isn't refused as listed twice.
+- What should happen when a transfer fee is more than what tax leaves of a share? Nobody's payment
+  may be negative, so the fee takes only what's left, and the payment is 0. Someone with nothing left,
+  as on a team that was fined its whole prize, pays no fee. But someone with a little left loses it
+  to a fee though no transfer is made, and the arena might rather waive the fee or hold the money.
 
 ## Rules that must always hold
 1. Payments, withholding and retained amounts equal the pool exactly.
 2. Tied teams equally share the prizes for the places they occupy, to within one won.
 3. One team's fine or contract never changes what another team receives.
-4. Nobody's payment is negative: a fine takes no more than the prize, and tax no more than the share.
+4. Nobody's payment is negative: a fine takes no more than the prize, tax no more than the share, and
+   a transfer fee no more than what tax leaves.
 5. Every player and coach gets one statement, with the share that their contract, games and awards
    give them.
 6. Tax is withheld by the table of the person's own residence, and a missing table is never taken
    to mean no tax.
 7. Nobody is paid twice by one team, and no team is paid twice.
-8. A statement adds up, so its fine is only the part that was collected.
+8. A statement adds up, so its fine and its transfer fee are only the parts that were collected.
 9. The command exits with 3 if any of its output was lost, whether that was a report or the help.
-10. Nothing is withheld from a share at or under its table's threshold, and a larger share is taxed
+10. No tax is withheld from a share at or under its table's threshold, and a larger share is taxed
     exactly as if there were no threshold.
 11. No tournament is settled in which a place's percent or amount is larger than the one before it,
     or a team has no members.
 12. Winners get all of an award before tax, equally to within one won, whatever the fines, cuts and
     contracts. Who wins it never changes what any other person or any organization receives.
 13. No place's prize is less than its announced amount.
+14. A transfer fee changes nobody's share before tax, nobody's tax, no organization's cut, and nothing
+    on the statement of someone with another residence.
+15. Input with no transfer fees has the amounts, summary and statements that it had before there were
+    fees.
 
 ## Other rules
 - The arena keeps a fine. The part that the prize can't cover is reported as uncollected, and is no
@@ -34,7 +40,13 @@
   with no winners, and the games pot of a team in which nobody's games count, as after a forfeit.
 - Input with a mistake in it is refused whole, even if the mistake is one team's. A refusal pays
   nobody, so it changes nobody's amount.
-- Nothing is withheld from an organization's cut.
+- Nothing is withheld from an organization's cut, and it pays no transfer fee.
+- A transfer fee comes off a person's payment after tax, by their own residence's table, even if no
+  tax was withheld. It's charged once on each statement, so someone on two teams pays it twice.
+- The arena retains the transfer fees. The part of a fee that a payment can't cover isn't reported,
+  and isn't taken from that person's payment by another team.
+- A statement or the summary has a line for transfer fees only if some were charged. The JSON has
+  them even at 0.
 - A name is enough, and there are no ids. Each team's payment to a person is taxed by itself, with
   its own threshold and brackets.
 - Names have no limit on their length.
@@ -47,6 +59,7 @@
 - A place past the end of both `place_amounts` and `place_percents` has no prize, but a tie that
   spans the end shares equally. A tie or a fine can leave a team less than its place's amount.
 - An award joins the winner's share from the team that it names, and the sum is taxed once.
+- A winner is a team and a name, so one name under two teams is two winners, and gets two parts.
 - A winner whose part of an award is 0 won still has its line on their statement and in the summary.
 - A refusal spells an award and its winner as `awards` does, so that the mistake can be found.
 - A role is only a label, so a coach whose `games` isn't 0 shares in the games pot.
