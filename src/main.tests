@@ -720,3 +720,72 @@ test "summary has a table of awards, which the teams' table leaves out" with sce
       == CommandResult { stdout: summary_with_awards }
   })
 }
+
+// The input, with a transfer fee in one residence's table.
+fn with_fee(input: Str, residence: Str, fee: Str) -> Text {
+  input.replace("\"{residence}\": \{", "\"{residence}\": \{ \"transfer_fee\": {fee},")
+}
+
+fn fees_and_payments(team: payouts.TeamPayout) -> List<(payouts.Won, payouts.Won)> {
+  team.statements.map(each => (each.transfer_fee, each.payment))
+}
+
+data Printed { totals: payouts.Totals }
+
+Printed is json.Json
+
+fn printed_totals(input: Str) -> payouts.Totals {
+  json.decode<Printed>(run_command("json -", input: input).stdout).totals
+}
+
+test "each person pays the fee of their own residence, and the arena retains it" with scenarios {
+  with_tool(() => {
+    input = with_fee(with_fee(example(), "US", "25000"), "VN", "18000")
+    placings = settled(input).placings
+    expect fees_and_payments(placings[0].teams[0])
+      == [(0, 21_660_801), (25_000, 10_458_201), (18_000, 4_136_400), (0, 4_332_160)]
+    expect fees_and_payments(placings[2].teams[0]) == [(25_000, 5_435_000), (18_000, 6_102_000)]
+    expect printed_totals(input) == payouts.Totals {
+      ..printed_totals(example()),
+      to_members: 69_047_083,
+      transfer_fees: 86_000,
+    }
+  })
+}
+
+test "someone who's on two teams pays a fee for each" with scenarios {
+  with_tool(() => {
+    var event = Tournament.from_json(with_fee(example(), "US", "25000"))
+    park = payouts.Member { ..event.standings[0].teams[0].members[3], residence: "US" }
+    event.standings[0].teams[0].members[3] = park
+    event.standings[2].teams[0].members.push(park)
+
+    input = json.encode(event)
+    placings = settled(input).placings
+    expect fees_and_payments(placings[0].teams[0])[3] == (25_000, 3_469_400)
+    expect fees_and_payments(placings[2].teams[0])[2] == (25_000, 1_067_000)
+    expect printed_totals(input).transfer_fees == 100_000
+  })
+}
+
+test "json has the fees even when they're 0" with scenarios {
+  with_tool(() => {
+    printed = run_command("json final.json").stdout
+    expect printed.count(`"transfer_fee": 0,`) == 10
+    expect json.parse(printed).at("totals").at("transfer_fees").int() == 0
+  })
+}
+
+test "a fee that isn't an amount in whole won is refused" with scenarios {
+  path = `"withholding.*.transfer_fee, line 8"`
+  with_tool(() => {
+    for (fee, reason) in [
+      ("-1", "can't be negative"),
+      ("0.5", "must be a whole number"),
+      ("9223372036854775808", "is out of range"),
+    ] {
+      expect run_command("json -", input: with_fee(example(), "US", fee))
+        == refusal("{path}: {reason}")
+    }
+  })
+}

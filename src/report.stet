@@ -205,7 +205,7 @@ fn statement_lines(team: TeamPayout, statement: Statement, won: [Part]) -> List<
   claim result[0].1 == team.prize and result[result.size - 1].1 == statement.payment
   claim every i, part in won { result[6 + i].1 == part.amount }
 
-  Statement { member, share, tax, payment } = statement
+  Statement { member, share, tax, payment, .. } = statement
   games = Int(member.games).with_noun("game", "games")
   from_team: List<(Text, Int)> = [
     ("Team prize", team.prize),

@@ -1,5 +1,5 @@
-// Takes one team's prize through its fine, its organization's cut and withholding. Nothing here
-// can see another team.
+// Takes one team's prize through its fine, its organization's cut, withholding and transfer fees.
+// Nothing here can see another team.
 import json { Json }
 import ./money { Percent, Won, whole }
 import ./names { Name }
@@ -8,14 +8,15 @@ import ./withholding { Tables, Tax }
 
 pub data Team { name: Name, fine: Won = 0, organization_percent: Percent, members: Roster }
 
-// What one person earns, and what they're paid after tax.
+// What one person earns, and what reaches their account after tax and the bank's fee.
 pub type Statement {
   pub readonly member: Member,
   pub readonly share: Share,
   pub readonly tax: Tax,
+  pub readonly transfer_fee: Won = 0,  // Only the part that was collected.
   pub readonly payment: Won,
 }
-  claim @payment + @tax.income + @tax.local
+  claim @payment + @tax.income + @tax.local + @transfer_fee
     == @share.fixed + @share.for_games + @share.awards
     <= Int.max_value()
 
@@ -47,7 +48,7 @@ pub UnknownResidence is Shown {
 
 // All that's paid, withheld or retained out of the team's prize and its members' awards.
 pub spec fn TeamPayout.accounted_for(self) -> Int {
-  @statements.sum(statement => statement.payment + statement.tax.income + statement.tax.local)
+  @statements.sum(each => each.payment + each.tax.income + each.tax.local + each.transfer_fee)
     + @organization_cut
     + @fine_collected
     + @unallocated
@@ -62,10 +63,13 @@ pub spec fn is_statement_of(
   gross = share.fixed + share.for_games + share.awards
   statement.member == member
     and statement.share == share
-    and statement.payment + statement.tax.income + statement.tax.local == gross
+    and statement.payment + statement.tax.income + statement.tax.local + statement.transfer_fee
+      == gross
     and gross <= Int.max_value()
     and tables.get(member.residence) is some(rates)
     and statement.tax == rates.tax_on(gross)
+    and statement.transfer_fee
+      == min(rates.transfer_fee, gross - statement.tax.income - statement.tax.local)
 }
 
 // Says that this is what the team is paid for its prize and its members' awards.
@@ -134,8 +138,8 @@ internal fn Team.pay(self, prize: Won, awards: [Won], tables: Tables) -> TeamPay
       and result.unallocated == if has_games { 0 } else { result.games_pot }
   }
 
-  // Everyone has one statement, with their own share and awards, taxed together by their own
-  // residence's table.
+  // Everyone has one statement, with their own share and awards, taxed together and charged one fee
+  // by their own residence's table.
   claim if succeeds { result.statements.size == @members.size }
   claim if succeeds {
     every i, statement in result.statements {
@@ -150,12 +154,12 @@ internal fn Team.pay(self, prize: Won, awards: [Won], tables: Tables) -> TeamPay
 
   claim if succeeds { result.adds_awards_last(self, tables) }
 
-  // Someone whose whole share is within their own table's threshold is paid all of it.
+  // Someone whose whole share is within their own table's threshold is paid all but the fee.
   claim if succeeds {
     every statement in result.statements {
       earned = statement.share.fixed + statement.share.for_games + statement.share.awards
       if tables.get(statement.member.residence) is some(own) and earned <= own.tax_free_up_to {
-        statement.payment == earned
+        statement.payment == max(earned - own.transfer_fee, 0)
       }
     }
   }
@@ -182,7 +186,12 @@ internal fn Team.pay(self, prize: Won, awards: [Won], tables: Tables) -> TeamPay
     share = Share { ..division.shares[i], awards: awards[i] }
     gross = share.fixed + share.for_games + share.awards
     tax = rates.tax_on(gross)
-    statements.push(Statement { member, share, tax, payment: gross - tax.income - tax.local })
+    after_tax = gross - tax.income - tax.local
+
+    // A fee takes no more than is left, or the person would owe the arena money.
+    transfer_fee = min(rates.transfer_fee, after_tax)
+    payment = after_tax - transfer_fee
+    statements.push(Statement { member, share, tax, transfer_fee, payment })
   }
 
   TeamPayout {

@@ -105,3 +105,40 @@ test "no fine, cut or teammate's contract takes any of an award" {
     == (1_000, 4_000, 0)
   expect taxes_and_payments(payout) == [(0, 0, 0), (2_000, 200, 7_800), (0, 0, 0)]
 }
+
+fn with_fee(plain: Tables, residence: Str, transfer_fee: Won) -> Tables {
+  var charging = plain
+  charging[residence].transfer_fee = transfer_fee
+  charging
+}
+
+fn fees_and_payments(payout: TeamPayout) -> List<(Won, Won)> {
+  payout.statements.map(each => (each.transfer_fee, each.payment))
+}
+
+test "a fee comes off after tax, and is charged even if no tax was withheld" {
+  members: List<Member> = [resident("Dawn", 1), resident("Frost", 1)]
+  team = Team { name: "Cranes", organization_percent: 0, members }
+  payout = team.pay(500_001, [0, 0], with_fee(with_threshold, "KR", 500))
+  expect payout.statements.map(each => each.share.for_games) == [250_001, 250_000]
+  expect taxes_and_payments(payout) == [(10_000, 1_000, 238_501), (0, 0, 249_500)]
+  expect payout.statements.map(each => each.transfer_fee) == [500, 500]
+}
+
+test "a fee takes no more than tax leaves, and no teammate pays the rest" {
+  (fee, collected, payment) = each(
+    (233_999, 233_999, 1),
+    (234_000, 234_000, 0),
+    (234_001, 234_000, 0),
+    (Int.max_value(), 234_000, 0),
+  )
+
+  payout = tigers(250_000).pay(1_500_000, [0, 0, 0], with_fee(tables, "US", fee))
+  expect payout.statements[1].tax == Tax { income: 60_000, local: 6_000 }
+  expect fees_and_payments(payout) == [(0, 580_200), (collected, payment), (0, 96_700)]
+}
+
+test "after a fine of the whole prize, only an award's winner pays a fee" {
+  payout = tigers(1_200).pay(1_000, [10_000, 0, 0], with_fee(tables, "KR", 500))
+  expect fees_and_payments(payout) == [(500, 9_170), (0, 0), (0, 0)]
+}

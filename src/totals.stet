@@ -14,10 +14,14 @@ pub data Totals {
   fines: Won = 0,
   unallocated: Won = 0,
   unawarded: Won = 0,
+  transfer_fees: Won = 0,
 }
 
 pub spec fn Totals.sum(self) -> Int {
-  @to_members + @to_organizations + @income_tax + @local_tax + @fines + @unallocated + @unawarded
+  paid = @to_members + @to_organizations
+  withheld = @income_tax + @local_tax
+  retained = @fines + @unallocated + @unawarded + @transfer_fees
+  paid + withheld + retained
 }
 
 pub spec fn over_teams(settlement: Settlement, amount: fn(TeamPayout) -> Int) -> Int {
@@ -40,6 +44,7 @@ pub fn Totals.new(settlement: Settlement) -> Totals {
   claim result.fines == over_teams(settlement, team => team.fine_collected)
   claim result.unallocated == over_teams(settlement, team => team.unallocated)
   claim result.unawarded == settlement.unawarded
+  claim result.transfer_fees == over_members(settlement, statement => statement.transfer_fee)
 
   var totals = Totals { unawarded: settlement.unawarded }
   for placing in settlement.placings {
@@ -65,6 +70,7 @@ fn Totals.add(edit self, team: TeamPayout) {
     @to_members += statement.payment
     @income_tax += statement.tax.income
     @local_tax += statement.tax.local
+    @transfer_fees += statement.transfer_fee
   }
 
   @to_organizations += team.organization_cut

@@ -265,3 +265,10 @@ test "a settlement that was written before there were awards can still be read" 
   expect not written.contains("awards")
   expect json.decode<Settlement>(written) == settlement
 }
+
+test "a settlement that was written before there were transfer fees can still be read" {
+  settlement = final([(1, 2)]).settle()
+  written = json.encode(settlement).replace(`,"transfer_fee":0`, "")
+  expect not written.contains("transfer_fee")
+  expect json.decode<Settlement>(written) == settlement
+}

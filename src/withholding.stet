@@ -23,6 +23,8 @@ pub data Table {
   round_down_to: RoundingUnit = 1,
   // The threshold. Nothing is withheld from a share of at most this, and a larger is taxed whole.
   tax_free_up_to: Won = 0,
+  // What the bank charges for a transfer to this residence. It comes off the payment, after tax.
+  transfer_fee: Won = 0,
 }
 
 // The table for each tax residence.
