@@ -789,3 +789,86 @@ test "a fee that isn't an amount in whole won is refused" with scenarios {
     }
   })
 }
+
+const echos_statement_with_fee = """
+  Seoul Winter Final: statement for Echo, in won
+  Tigers (place 1), player, tax residence US
+    Team prize                       56,000,002
+    Team fine                                 0
+    Organization's cut              -11,200,000
+    For players and coaches          44,800,002
+    Your fixed share, 0%                      0
+    Your share for 6 games at 100%   13,440,001
+    Your share before tax            13,440,001
+    Income tax withheld              -2,688,000
+    Local tax withheld                 -268,800
+    Transfer fee                        -25,000
+    Your payment                     10,458,201
+
+  """
+
+// A person's statement, with one space between its words.
+fn statement_words(input: Str, person: Str) -> Text {
+  run_command("statement - {person}", input: input).stdout.words().list().join(" ")
+}
+
+test "a fee has its own line, and no other residence's statement changes" with scenarios {
+  with_tool(() => {
+    input = with_fee(example(), "US", "25000")
+    expect run_command("statement - Tigers Echo", input: input)
+      == CommandResult { stdout: echos_statement_with_fee }
+    expect statement_words(input, "Foxes Bolt")
+      .ends_with("Transfer fee -25,000 Your payment 5,435,000")
+
+    var expected = run_command("statements final.json").stdout
+    for person in ["Tigers Echo", "Foxes Bolt"] {
+      without_fee = run_command("statement final.json {person}").stdout
+      expected =
+        expected.replace(without_fee, run_command("statement - {person}", input: input).stdout)
+    }
+
+    expect run_command("statements -", input: input) == CommandResult { stdout: expected }
+  })
+}
+
+test "summary ends with the fees, and leaves them out of what's paid" with scenarios {
+  with_tool(() => {
+    expect run_command("summary -", input: with_fee(example(), "US", "25000")) == CommandResult {
+      stdout: summary.replace("69,133,083", "69,083,083")
+        + "  Retained: transfer fees               50,000\n",
+    }
+  })
+}
+
+test "a winner of two awards pays one fee" with scenarios {
+  with_tool(() => {
+    input = example_with_awards(103_000_000, [
+      award("All-Star", 1_000_000, [("Tigers", "Minh")]),
+      award("Rookie", 2_000_000, [("Tigers", "Minh")]),
+    ])
+
+    expect statement_words(with_fee(input, "VN", "18000"), "Tigers Minh").ends_with(
+      "Your share before tax 7,480,000 Income tax withheld -896,000 Local tax withheld -89,600 "
+        + "Transfer fee -18,000 Your payment 6,476,400"
+    )
+  })
+}
+
+test "a fee of 0, or one that's for nobody's residence, changes no output" with scenarios {
+  with_tool(() => {
+    japan = `"JP": { "brackets": [{ "income_percent": 20 }], "transfer_fee": 30000 }`
+    input = with_fee(example(), "US", "0").replace(`"US": `, "{japan}, \"US\": ")
+    for command in ["summary", "statements", "json"] {
+      expect run_command("{command} -", input: input) == run_command("{command} final.json")
+    }
+  })
+}
+
+test "a statement shows only the part of a fee that was collected" with scenarios {
+  with_tool(() => {
+    input = with_fee(example(), "KR", "{Int.max_value()}")
+    expect statement_words(input, "Tigers Park").ends_with("Transfer fee -4,332,160 Your payment 0")
+    expect run_command("statement - Magpies Nova", input: input)
+      == CommandResult { stdout: novas_statement }
+  })
+}

@@ -44,7 +44,7 @@ pub fn summary(settlement: Settlement) -> Text {
     ("Pool", pool.total),
   ])
 
-  destinations = amounts([
+  var destinations: List<(Text, Int)> = [
     ("Paid to players and coaches", totals.to_members),
     ("Paid to organizations", totals.to_organizations),
     ("Withheld: income tax", totals.income_tax),
@@ -52,11 +52,16 @@ pub fn summary(settlement: Settlement) -> Text {
     ("Retained: fines", totals.fines),
     ("Retained: unallocated games pots", totals.unallocated),
     ("Retained: unawarded prizes", totals.unawarded),
-  ])
+  ]
+
+  if totals.transfer_fees > 0 {
+    destinations.push(("Retained: transfer fees", totals.transfer_fees))
+  }
 
   awards = if settlement.awards.is_empty() { "" } else { award_table(settlement.awards) + "\n" }
   heading("{settlement.name}: prize payouts, in won")
-    + "{sources}\n{team_table(settlement.placings)}\n{awards}Where the pool goes\n{destinations}"
+    + "{sources}\n{team_table(settlement.placings)}\n{awards}Where the pool goes\n"
+    + amounts(destinations)
 }
 
 fn team_table(placings: [PlacingPayout]) -> Text {
@@ -198,14 +203,15 @@ fn statement_lines(team: TeamPayout, statement: Statement, won: [Part]) -> List<
 
   // Someone who checks their statement with a calculator finds no won missing.
   spec before_tax = 6 + won.size
-  claim result.size == 10 + won.size
+  claim result.size == 10 + won.size + if statement.transfer_fee > 0 { 1 } else { 0 }
   claim adds_up(result[..4])
     and adds_up(result[4..before_tax + 1])
     and adds_up(result[before_tax..])
   claim result[0].1 == team.prize and result[result.size - 1].1 == statement.payment
   claim every i, part in won { result[6 + i].1 == part.amount }
+  claim if statement.transfer_fee > 0 { result[result.size - 2].1 == -statement.transfer_fee }
 
-  Statement { member, share, tax, payment, .. } = statement
+  Statement { member, share, tax, transfer_fee, payment } = statement
   games = Int(member.games).with_noun("game", "games")
   from_team: List<(Text, Int)> = [
     ("Team prize", team.prize),
@@ -217,12 +223,14 @@ fn statement_lines(team: TeamPayout, statement: Statement, won: [Part]) -> List<
   ]
 
   from_awards: List<(Text, Int)> = won.map(part => ("Your award, {part.award}", part.amount))
-  to_payment: List<(Text, Int)> = [
+  var to_payment: List<(Text, Int)> = [
     ("Your share before tax", share.fixed + share.for_games + share.awards),
     ("Income tax withheld", -tax.income),
     ("Local tax withheld", -tax.local),
-    ("Your payment", payment),
   ]
+
+  if transfer_fee > 0 { to_payment.push(("Transfer fee", -transfer_fee)) }
+  to_payment.push(("Your payment", payment))
 
   from_team + from_awards + to_payment
 }
