@@ -24,6 +24,12 @@ fn main() {
   winner: payouts.WinnerPayout = event.settle().awards[0].winners[0]
   Console.print("MVP: {winner.name}, {winner.amount}")
 
+  var charging = Tournament.from_json(final)
+  charging.withholding["US"].transfer_fee = 25_000
+  settlement = charging.settle()
+  echo = settlement.placings[0].teams[0].statements[1]
+  Console.print("Fee: {echo.transfer_fee} of {payouts.Totals(settlement).transfer_fees}")
+
   event.place_percents = none
   _ = event.settle() catch payouts.PoolMismatch(e) { Console.print("Refused: {e}") }
 }
@@ -33,4 +39,5 @@ stet run > printed
 grep -x 'Minh: 4154400' printed
 grep -x 'In all: 69133083' printed
 grep -x 'MVP: Nova, 5000000' printed
+grep -x 'Fee: 25000 of 50000' printed
 grep '^Refused: the pool has 67,000,003 won left over' printed

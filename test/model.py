@@ -42,11 +42,13 @@ def tax(table, column, gross):
 def pay_member(member, fixed, for_games, awards, table):
     gross = fixed + for_games + awards
     income, local = tax(table, "income_percent", gross), tax(table, "local_percent", gross)
+    payment = max(gross - income - local - table.get("transfer_fee", 0), 0)
     return {
         "member": member,
         "share": {"fixed": fixed, "for_games": for_games, "awards": awards},
         "tax": {"income": income, "local": local},
-        "payment": gross - income - local,
+        "transfer_fee": gross - income - local - payment,
+        "payment": payment,
     }
 
 
@@ -151,11 +153,16 @@ def add_up(settlement):
         "fines": sum(team["fine_collected"] for team in teams),
         "unallocated": sum(team["unallocated"] for team in teams),
         "unawarded": settlement["unawarded"],
+        "transfer_fees": sum(statement["transfer_fee"] for statement in statements),
     }
 
 
 def row(*cells):
     return [f"{cell:,}" if isinstance(cell, int) else cell for cell in cells]
+
+
+def row_unless_zero(label, amount):
+    return [row(label, amount)] if amount else []
 
 
 def places(placing):
@@ -186,6 +193,7 @@ def statement_rows(event_name, placing, team, statement, parts):
         row("Your share before tax", sum(share.values())),
         row("Income tax withheld", -statement["tax"]["income"]),
         row("Local tax withheld", -statement["tax"]["local"]),
+        *row_unless_zero("Transfer fee", -statement["transfer_fee"]),
         row("Your payment", statement["payment"]),
     ]
 
@@ -228,6 +236,7 @@ def summary_rows(settlement):
         row("Retained: fines", totals["fines"]),
         row("Retained: unallocated games pots", totals["unallocated"]),
         row("Retained: unawarded prizes", totals["unawarded"]),
+        *row_unless_zero("Retained: transfer fees", totals["transfer_fees"]),
     ]
 
 
@@ -317,6 +326,17 @@ def add_thresholds(event):
             table["tax_free_up_to"] = rng.choice(near + [some_won()])
 
 
+def add_fees(event):
+    """Gives about half of the tables a fee, often within one won of what tax leaves a resident."""
+    statements = [each for _, team in each_team(settle(event)) for each in team["statements"]]
+    for residence, table in event["withholding"].items():
+        residents = [each for each in statements if each["member"]["residence"] == residence]
+        if residents and rng.choice([True, False]):
+            left = rng.choice(residents)["payment"]
+            near = [won for won in (left - 1, left, left + 1) if 0 <= won <= MAX_WON]
+            table["transfer_fee"] = rng.choice(near + [rng.randint(0, left), some_won()])
+
+
 def some_winners(people):
     count = min(rng.choice([0, 1, 1, 2, 3, 7]), len(people))
     retype = rng.choice([str, str.upper, lambda name: f" {name}".replace(" ", "  ")])
@@ -355,6 +375,7 @@ def some_event(name, base_prize, tie_sizes, paid_places, places_in_won=0, awards
     if places_in_won or awards:
         add_prizes_in_won(event, places_in_won, awards)
     add_thresholds(event)
+    add_fees(event)
     return event
 
 
