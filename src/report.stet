@@ -232,6 +232,8 @@ fn statement_lines(team: TeamPayout, statement: Statement, won: [Part]) -> List<
   if transfer_fee > 0 { to_payment.push(("Transfer fee", -transfer_fee)) }
   to_payment.push(("Your payment", payment))
 
+  // This makes it quick to prove that the page adds up, with the fee's line or without it.
+  prove adds_up(to_payment)
   from_team + from_awards + to_payment
 }
 

@@ -10,7 +10,7 @@ import ./prizes { Merchandise, PlaceAmounts, PlacePercents, Pool, PoolMismatch, 
 import ./roster { Member }
 import ./team { Team, UnknownResidence, same_terms_pay_the_same }
 import ./winnings { Winnings, total_won, won_by_members }
-import ./withholding { Tables }
+import ./withholding { Tables, differ_only_in_fees }
 
 pub data Tournament {
   name: Text,
@@ -132,6 +132,10 @@ pub fn Tournament.settle(self) -> Settlement
     every i, payout in result.placings {
       is_payout_of(payout, @standings[i], result.pool, @withholding)
     }
+  }
+
+  claim if succeeds {
+    awards.pay(@awards, @standings) returns paid and result.awards == paid
   }
 
   claim if succeeds { result.awards.size == @awards.size }
@@ -309,5 +313,62 @@ pub proof fn other_winners_change_nothing(
       prove first.placings[at].teams[seat].statements[row].share.awards
         == second.placings[at].teams[seat].statements[row].share.awards
     }
+  }
+}
+
+// No fee is so large that it has a tournament refused, which would leave everyone unpaid.
+pub proof fn fees_refuse_nothing(a: Tournament, b: Tournament) {
+  require identical(b, Tournament { ..a, withholding: b.withholding })
+  require differ_only_in_fees(a.withholding, b.withholding)
+
+  claim if a.settle() returns _ { not (b.settle() fails _) }
+
+  prove every residence: Text { a.withholding.has(residence) == b.withholding.has(residence) }
+  prove every i, placing in a.standings {
+    is_payable(placing, a.standings[..i], a.withholding)
+      == is_payable(placing, a.standings[..i], b.withholding)
+  }
+}
+
+// A fee changes nobody's share before tax, nobody's tax, no organization's cut, and nothing on the
+// statement of someone with another residence. The two tournaments differ only in their fees.
+pub proof fn fees_change_only_payments(
+  a: Tournament,
+  b: Tournament,
+  at: Size,
+  seat: Size,
+  row: Size,
+) {
+  require identical(b, Tournament { ..a, withholding: b.withholding })
+  require differ_only_in_fees(a.withholding, b.withholding)
+  require at < a.standings.size, seat < a.standings[at].teams.size
+  require row < a.standings[at].teams[seat].members.size
+
+  spec team = a.standings[at].teams[seat]
+  spec residence = team.members[row].residence
+  spec has_same_fee = a.withholding.get(residence) == b.withholding.get(residence)
+
+  claim if a.settle() returns first and b.settle() returns second {
+    (one, other) = (first.placings[at].teams[seat], second.placings[at].teams[seat])
+    first.awards == second.awards
+      and one.prize == other.prize
+      and one.fine_collected == other.fine_collected
+      and one.organization_cut == other.organization_cut
+      and one.roster_total == other.roster_total
+      and one.statements[row].share == other.statements[row].share
+      and one.statements[row].tax == other.statements[row].tax
+      and if has_same_fee { one.statements[row] == other.statements[row] }
+  }
+
+  if a.settle() returns first and b.settle() returns second {
+    prove first.pool == second.pool
+    prove first.awards == second.awards
+    prove first.placings[at].teams[seat].prize == second.placings[at].teams[seat].prize
+    prove first.placings[at].teams[seat].adds_awards_last(team, a.withholding)
+    prove second.placings[at].teams[seat].adds_awards_last(team, b.withholding)
+    prove has_awards(first.placings[at], first.awards)
+    prove has_awards(second.placings[at], second.awards)
+    prove first.placings[at].teams[seat].statements[row].share
+      == second.placings[at].teams[seat].statements[row].share
   }
 }

@@ -97,3 +97,18 @@ pub proof fn threshold_spares_no_larger_share(rates: Table, gross: Won) {
   claim rates.tax_on(gross)
     == Table { brackets: rates.brackets, round_down_to: rates.round_down_to }.tax_on(gross)
 }
+
+// Says that the same residences have a table, and that each is the same but for its transfer fee.
+pub spec fn differ_only_in_fees(a: Tables, b: Tables) -> Bool {
+  every residence: Text {
+    if a.get(residence) is some(one) {
+      b.get(residence) is some(other) and other == Table { ..one, transfer_fee: other.transfer_fee }
+    } else {
+      not b.has(residence)
+    }
+  }
+}
+
+pub proof fn fee_changes_no_tax(rates: Table, transfer_fee: Won, gross: Won) {
+  claim rates.tax_on(gross) == Table { ..rates, transfer_fee }.tax_on(gross)
+}
