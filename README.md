@@ -1,7 +1,8 @@
 # Tournament Prize Payouts
 
 A Stet library that takes an esports prize pool through tied placings, fines, team contracts,
-individual awards and withholding to each player's payment, in whole won. A small command drives it.
+individual awards, withholding and transfer fees to each player's payment, in whole won. A small
+command drives it.
 
 ## Running it
 
@@ -46,7 +47,7 @@ award can't be blank.
 | team | `name`, `fine` (0), `organization_percent`, `members`, of which there's at least one |
 | member | `name`, `role`, which is `player`, `substitute` or `coach`, `residence`, `games`, `contract` (its defaults) |
 | contract | `fixed_percent` (0), `game_percent` (100). A team's fixed percents add up to at most 100 |
-| table | `brackets`, rising from 0 won, `round_down_to` (1), and `tax_free_up_to` (0), its threshold |
+| table | `brackets`, rising from 0 won, `round_down_to` (1), `tax_free_up_to` (0), its threshold, and `transfer_fee` (0) |
 | bracket | `over` (0), `income_percent`, `local_percent` (0). Both rates apply to the share, so 3.3% is 3 and 0.3 |
 
 Neither `place_amounts` nor `place_percents` may rise from one place to the next, and either may be
@@ -72,20 +73,24 @@ This announces three prizes and an award in won, and gives the rest of the pool 
 6. The winners of an **award** share it equally, and odd won go to those listed first in `winners`.
    Each part joins the winner's share from that team, and no fine, organization or teammate takes
    any. It has its own line on their statement, and a row in the summary's table of awards.
-7. **Tax** is withheld from each member's share by their residence's table. Nothing is withheld from
+7. **Tax** is withheld from each member's share by their residence's table. No tax is withheld from
    a share of at most `tax_free_up_to`. A larger one is taxed whole, so one won more of share can
    mean a smaller payment. A bracket taxes only the part of the share that lies in it, and each of
    the two taxes is rounded down to `round_down_to`.
+8. The same table's **transfer fee** comes off what tax leaves, as far as that goes, and the rest is
+   the payment that reaches the account. A statement shows a fee that was charged as "Transfer fee",
+   and the summary ends with their total. The JSON has `transfer_fee` in every statement and
+   `transfer_fees` in the totals, even at 0. Organizations pay no fee.
 
-The arena retains fines, the prizes for empty places and awards with no winners (*unawarded*), and
-the games pot of a team in which nobody's games count (*unallocated*). [NOTES.md](NOTES.md) has the
-rules that the brief doesn't give.
+The arena retains fines, transfer fees, the prizes for empty places and awards with no winners
+(*unawarded*), and the games pot of a team in which nobody's games count (*unallocated*).
+[NOTES.md](NOTES.md) has the rules that the brief doesn't give.
 
 People are known only by name, which has two limits:
 
 - Each team's payment to a person is taxed by itself, with its own threshold and brackets. A coach
-  of two teams is taxed on each share, and never on their sum. An award that lists them under both
-  teams gives them two parts.
+  of two teams is taxed on each share, and never on their sum, and pays two transfer fees. An award
+  that lists them under both teams gives them two parts.
 - Names that only look alike, as with full-width or Cyrillic letters, belong to different people or
   teams, and both are paid.
 
@@ -130,14 +135,19 @@ Proved, for every settlement that `settle` returns:
   team are taxed as one sum.
 - Giving an award to other winners, or to nobody, changes no organization's cut, and no amount on the
   statement of anyone who's in neither list.
-- Nothing is withheld from a share at or under its table's threshold, and a larger share is taxed
+- No tax is withheld from a share at or under its table's threshold, and a larger share is taxed
   exactly as if there were no threshold.
 - No place's prize is more than one won larger than that of the place above it.
-- A fine takes no more than the prize, and tax no more than the share, so no payment is negative.
+- Each statement is charged one transfer fee, after tax: that of the person's own residence, or all
+  that tax leaves if that's less.
+- Changing the fees changes nobody's share before tax, nobody's tax, no organization's cut, and no
+  amount on the statement of anyone whose own table is the same. It never has a tournament refused.
+- A fine takes no more than the prize, tax no more than the share, and a fee no more than what tax
+  leaves, so no payment is negative.
 - Every team has one payout, in its own name, with at least one statement. Every member has one
   statement, taxed by their own residence's table.
 - The amounts on a statement add up, from the team's prize to the members' part, and from the
-  person's shares and awards to their payment.
+  person's shares and awards to their payment. There's a line for a fee only if one was charged.
 - A search by team and name finds everyone who has a statement, and never gives someone else's.
 
 Also proved:
@@ -165,6 +175,7 @@ Only tested:
 - The summary, a statement's heading and layout, which of its amounts has which label, that
   `statements` prints everyone's, and that a statement names no teammate, no other winner, and no
   award that the person didn't win.
+- That input with no fees has the summary and statements that it had before there were fees.
 - That a name can't add a line to a report, or control the terminal.
 - That a command, or a function of payouts.stet, gives the report that was asked for.
 - Which mistake a refusal names and the figure that it prints, what the help says, and the exit code
@@ -174,7 +185,7 @@ Only tested:
 
 test/model.py compares all four commands of the built program with a model in exact fractions, on
 600 random tournaments and two of 16,384 teams with the largest pool. About half of them have place
-amounts or awards.
+amounts or awards, and about a third charge transfer fees.
 
 Checked at run time: the ranges, sums and blank names under "The input", that the places' percents and
 amounts never rise, and that a team has members. JSON that breaks one of these is refused with the

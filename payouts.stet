@@ -1,5 +1,6 @@
-// Takes an esports prize pool through tied placings, fines, team contracts and withholding to each
-// player's payment. Build a `Tournament`, or read one with `from_json`, and call its `settle`.
+// Takes an esports prize pool through tied placings, fines, team contracts, withholding and
+// transfer fees to each player's payment. Build a `Tournament`, or read one with `from_json`, and
+// call its `settle`.
 
 pub module
 
