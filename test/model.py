@@ -7,6 +7,7 @@ import re
 import subprocess
 from collections import defaultdict
 from fractions import Fraction
+from functools import cache
 from itertools import zip_longest
 from math import floor
 
@@ -14,6 +15,7 @@ MAX_WON = 2**63 - 1
 rng = random.Random(2027)
 
 
+@cache
 def rate(percent):
     return Fraction(str(percent)) / 100
 
