@@ -119,67 +119,69 @@ settlement's fields are read-only. `Totals(settlement)` adds up where the money 
 
 ## What's proved, and what's tested
 
+The proofs start after the input is read, and stop before amounts become text. They assume that memory
+doesn't run out. Whether two names count as the same is only tested, and every rule below about a
+name, a winner or someone who's listed twice depends on it.
+
 Proved, for every settlement that `settle` returns:
 
 - Payments, withholding and retained amounts equal the pool exactly. So do their totals, and each
   amount is counted in the right one.
 - Tied teams share exactly the prizes for the places that they occupy, equally to within one won,
   and the odd won go to those listed first.
-- One team's fine, cut or roster never changes another team's payout, down to each statement, as long
-  as the input is still accepted.
-- The pool, fines, cuts, games pots and taxes are exactly as described above. Each place's prize,
-  fixed share and part of a games pot is less than one won from its exact proportion.
-- No place's prize is less than its announced amount.
+- One team's fine, cut or roster never changes what another team or any of its members receives, as
+  long as the input is still accepted.
+- The pool, fines, cuts, games pots and taxes are exactly as under "How the money moves". Each
+  place's prize, fixed share and part of a games pot is less than one won from its exact value.
+- No place's prize is less than its announced amount, though a tie or a fine can leave a team less.
+- No place's prize is more than one won larger than that of the place above it.
 - An award's winners get all of it before tax, equally to within one won, whatever the fines, cuts
   and contracts. The odd won go to those listed first. A person's awards and their share from that
   team are taxed as one sum.
-- Giving an award to other winners, or to nobody, changes no organization's cut, and no amount on the
-  statement of anyone who's in neither list.
+- Giving an award to other winners, or to nobody, changes no organization's cut, and nobody's amounts
+  but the old and new winners'.
 - No tax is withheld from a share at or under its table's threshold, and a larger share is taxed
   exactly as if there were no threshold.
-- No place's prize is more than one won larger than that of the place above it.
 - Each statement is charged one transfer fee, after tax: that of the person's own residence, or all
   that tax leaves if that's less.
-- Changing the fees changes nobody's share before tax, nobody's tax, no organization's cut, and no
-  amount on the statement of anyone whose own table is the same. It never has a tournament refused.
+- Changing a residence's fee changes nobody's share before tax, nobody's tax, no organization's cut,
+  and no amount for anyone with another residence. No fee is refused for being more than a payment.
 - A fine takes no more than the prize, tax no more than the share, and a fee no more than what tax
   leaves, so no payment is negative.
 - Every team has one payout, in its own name, with at least one statement. Every member has one
   statement, taxed by their own residence's table.
-- The amounts on a statement add up, from the team's prize to the members' part, and from the
-  person's shares and awards to their payment. There's a line for a fee only if one was charged.
+- A printed statement has the right team prize, awards, fee and payment, with a line for the fee only
+  if one was charged. Its team's lines add up, and so do the person's.
 - A search by team and name finds everyone who has a statement, and never gives someone else's.
 
 Also proved:
 
-- `settle` refuses a pool that's too large, a wrong place, a residence with no table, a team that's
-  listed twice and a member who's listed twice in one team. It refuses a pool that's short of the
-  amounts and awards, a rest with no percents, two awards of one name, and a winner who isn't on that
-  team or is listed twice in one award. It settles every other tournament.
+- `settle` refuses a tournament with any of these mistakes, and settles every other:
+  - a pool that's too large, is short of the place amounts and awards, or has money left over and no
+    percents to split it
+  - a place with the wrong number, or a residence with no table
+  - a team or an award that's listed twice, or a person who's listed twice in one team or one award
+  - a winner who isn't on the team that the award names
 - `settle` always ends, and neither it nor `Totals` can panic. No calculation or index in src/ can go
   out of range.
-- The program exits with 0 exactly when its output was written, and with 3 exactly when that failed,
+- The command exits with 0 only if its output was written, and with 3 whenever the writing failed,
   whether it's a report or the help.
-- Given one of its four commands, it exits with 2 exactly when it couldn't read the input, and with
-  1 exactly when it refused the input or didn't find the person. Then it prints nothing to standard
-  output.
-
-The proofs start from a `Tournament`, and stop before amounts become text. They assume that memory
-doesn't run out, and leave it to `names.key` to say which names are the same.
 
 Only tested:
 
 - Reading and writing JSON, and that Stet's libraries for JSON, tables and the command line don't
   panic.
-- Which names are the same or blank, and that a table's brackets have to start from 0 won.
-- The summary, a statement's heading and layout, which of its amounts has which label, that
-  `statements` prints everyone's, and that a statement names no teammate, no other winner, and no
-  award that the person didn't win.
+- Which names are blank, and that a table's brackets have to start from 0 won.
+- That a printed statement's other amounts are the ones that were worked out: the fine, the cut, the
+  members' part, the shares and the two taxes.
+- The summary, a statement's heading, labels and layout, that `statements` prints everyone's, and
+  that a statement names no teammate, no other winner, and no award that the person didn't win.
 - That input with no fees has the summary and statements that it had before there were fees.
 - That a name can't add a line to a report, or control the terminal.
 - That a command, or a function of payouts.stet, gives the report that was asked for.
-- Which mistake a refusal names and the figure that it prints, what the help says, and the exit code
-  for a wrong command line.
+- That refused input or a person who isn't found exits with 1, and an unreadable file or a wrong
+  command line with 2, with nothing on standard output.
+- Which mistake a refusal names and the figure that it prints, and what the help says.
 - Who gets an odd won in a split by percents or games, and that it never puts a place's prize above
   a higher place's.
 
