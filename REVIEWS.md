@@ -66,3 +66,62 @@ parts only tested. The committed program gets them right.
 - A statement prints both taxes as income tax, and 0 as local tax.
 - A refusal exits with 2.
 - A person who isn't found gets a message on standard output, and the exit code 0.
+
+## 2027-01-08, at 8ce2a52
+
+This review looked where the one above didn't. It found one small bug, in how the summary reads, and
+no wrong amount. The bug with Turkish names is still there. Each case starts from
+examples/final.json.
+
+### Bug
+
+**A team's name in Arabic or Hebrew puts its figures under the wrong headings in the summary.**
+
+- Input: rename the Cranes to `النمور` or `נמרים`, run `summary`, and show it in something that
+  follows Unicode's rules for right-to-left text, as browsers and mail programs do. I laid the lines
+  out left to right with FriBidi, a library for those rules.
+- Right answer: each figure under its own heading, so 28,000,001 under Prize and 3,000,000 under
+  Fine. README.md allows any name that isn't blank.
+- What it did: the row reads backwards, so the team seems to have no prize, no fine, and an
+  uncollected fine of 28,000,001. Here `######` stands for the name:
+
+      Place  Team          Prize        Fine  Organization     Members  Unallocated  Uncollected fine
+      1      Tigers   56,000,002           0    11,200,000  44,800,002            0                 0
+      2      0                 0            17,500,001  7,500,000     3,000,000   28,000,001   ######
+
+- Ending the name with a left-to-right mark, U+200E, doesn't help: the summary is the same. The
+  bytes are in the right order, so a terminal that ignores direction shows the figures correctly.
+
+### For the owner to decide
+
+- **A substitute's rate does nothing if nobody else is in the games pot.** Give 하늘 and Echo a
+  `fixed_percent` of 30 and a `game_percent` of 0. Minh's share is then 13,440,000, as large as a
+  starter's, whether for 4 games at 100%, 4 at 50% or 1 at 10%. His statement still says "at 50%".
+- **Asking the library for each person's statement is slow in a very large tournament.** With five
+  people to a team, calling `statement_for` for everyone took 1 second for 1,024 teams, 15 for 4,096
+  (58 with Korean team names), and 4 minutes for 16,384. `all_statements` took 0.4 seconds for
+  those, but gives one text for everyone. I don't count it as a bug, since a final is far smaller.
+- **A control character makes a new name,** though NOTES.md says that invisible characters don't. A
+  copy of Echo's row named `"Echo\b"` is paid 7,862,400, and 하늘 loses 5,415,200. Its statement does
+  show the character, as `Echo�`. NUL and DEL are accepted too, even as a whole name.
+- **More spellings of one name are both paid:** Vietnamese `Hòa` and `Hoà`, Romanian `Ștefan` and
+  `Ştefan`, and Greek `Νίκος` and `ΝΙΚΟΣ`, whose capitals drop the accent.
+- **A pasted direction mark spoils a statement's heading.** Echo's name between U+202A and U+202C is
+  printed as `�Echo�`. Looking up `Echo` finds it, but the name as printed doesn't.
+- **One name can have two tax residences.** With Echo's row copied to the Foxes as KR, Echo is taxed
+  22% by one team and 3.3% by the other, with no warning. They may be two people.
+
+### What else was tried, with no bug found
+
+- The ticket's seven cases, through the built program.
+- That old input keeps its results: 500 random tournaments each against builds from before
+  thresholds, awards and fees. Summaries and statements were the same, the JSON kept its fields, and
+  today's library read each old settlement back. On 500 more, a release agreed with `stet build`.
+- Every Unicode 14 character in its other cases and normal forms, as an award's winner. Only the
+  Turkish `ı` wasn't found. Also a name with 800,000 accents, and names such as `help`, `-` and `@x`.
+- 737 saved settlements with one value or list altered, read back from another project and printed.
+  None panicked, and every altered payment, share, tax, fee and cut was refused.
+- A field or a table that's repeated by an escape, as `"f\u0069ne"`, and a file or a person named in
+  a legacy Korean encoding.
+- Input and output that stall for over a minute, non-blocking pipes, signals in the middle of
+  reading or writing, and a full or closed standard error. Lost output never exited with 0.
