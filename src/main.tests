@@ -872,3 +872,49 @@ test "a statement shows only the part of a fee that was collected" with scenario
       == CommandResult { stdout: novas_statement }
   })
 }
+
+// Echo takes the first name, and a copy of Echo's row is added to the Tigers with the second.
+fn example_with_pair(first: Str, second: Str) -> Text {
+  var event = Tournament.from_json(example())
+  members = event.standings[0].teams[0].members
+  event.standings[0].teams[0].members = members + [payouts.Member { ..members[1], name: "Twin" }]
+  json.encode(event).replace(`"Echo"`, json.quote(first)).replace(`"Twin"`, json.quote(second))
+}
+
+fn run_with_pair(first: Str, second: Str) -> CommandResult {
+  run_command("json -", input: example_with_pair(first, second))
+}
+
+fn payments_to_pair(first: Str, second: Str) -> (payouts.Won, payouts.Won) {
+  tigers = settled(example_with_pair(first, second)).placings[0].teams[0]
+  (tigers.statements[1].payment, tigers.statements[4].payment)
+}
+
+test "a Turkish name that's listed again in another case is refused" with scenarios {
+  with_tool(() => {
+    for (first, second) in [("Yılmaz", "YILMAZ"), ("İpek", "ipek"), ("I\u{307}pek", "IPEK")] {
+      expect run_with_pair(first, second) == refusal("{second} is listed twice in Tigers")
+    }
+
+    input = example().replace("Cranes", "Işık").replace("Foxes", "IŞIK")
+    expect run_command("json -", input: input) == refusal("IŞIK is listed twice in the standings")
+  })
+}
+
+test "names that differ in any other accent are both paid" with scenarios {
+  with_tool(() => {
+    for (first, second) in [("Gül", "Gul"), ("Hòa", "Hoà"), ("Νίκος", "ΝΙΚΟΣ")] {
+      expect payments_to_pair(first, second) == (7_862_401, 7_862_400)
+    }
+  })
+}
+
+test "an award and a search find a Turkish name by its capitals" with scenarios {
+  with_tool(() => {
+    input = example_with_awards(105_000_000, [award("MVP", 5_000_000, [("Tigers", "YILMAZ")])])
+    page = statement_words(input.replace("Echo", "Yılmaz"), "Tigers YILMAZ")
+    expect page.starts_with("Seoul Winter Final: statement for Yılmaz, in won")
+    expect page.contains("Your share before tax 18,440,001")
+    expect page.ends_with("Your payment 14,383,201")
+  })
+}
