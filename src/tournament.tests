@@ -162,6 +162,53 @@ fn expect_same_name(name: Str, twin: Str) {
   var event = final([(1, 2)])
   event.standings[0].teams = [team_named(name), team_named(twin)]
   expect event.settle() fails ListedTwice.team(_)
+
+  event = won_by([name])
+  event.standings[0].teams[0].name = name
+  event.awards = [Award { name, amount: 1, winners: [Winner { team: twin, name: twin }] }]
+  expect event.settle().awards[0].winners[0].name == name
+
+  event.awards.push(Award { name: twin, amount: 1, winners: [] })
+  expect event.settle() fails AwardMistake.repeated_award(_)
+}
+
+// The name in capitals and in small letters, by Unicode's usual rules and by the Turkish ones.
+fn other_cases(name: Str) -> List<Text> {
+  [
+    unicode.upper(name),
+    unicode.lower(name),
+    unicode.upper(name.replace("i", "İ")),
+    unicode.lower(name.replace("I", "ı").replace("İ", "i")),
+  ]
+}
+
+test "no letter makes a new name in another case, typed as one character or several" {
+  for letter in chars_where(char => unicode.is_upper(char) or unicode.is_lower(char)) {
+    for twin in other_cases("{letter}") {
+      expect_same_name("{letter}", unicode.nfc(twin))
+      expect_same_name("{letter}", unicode.nfd(twin))
+    }
+  }
+}
+
+const dot_above = '\u{307}'
+const accents = chars_where(char => char is '\u{300}'..='\u{33f}' and char != dot_above)
+
+test "the four i's are one letter under any accents, and the accents still count" {
+  second_accent = each("", "\u{301}", "\u{323}", "\u{307}")
+  for accent in accents {
+    marks = "{accent}{second_accent}"
+    for letter in ["I", "İ", "I{dot_above}", "ı"] {
+      twin = unicode.nfc("K{letter}{marks}m")
+      expect_same_name("Ki{marks}m", twin)
+      expect won_by(["Kim", twin]).settle() succeeds
+    }
+  }
+}
+
+test "a dot counts on any other letter, and on top of an i's accent" {
+  start = each("Iz", "ie", "ij", "í", "i ")
+  expect won_by([start, "{start}{dot_above}"]).settle() succeeds
 }
 
 test "an invisible character anywhere makes no new name" (start: Text, end: Text, pick: u16) {
