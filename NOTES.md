@@ -16,7 +16,8 @@
    give them.
 6. Tax is withheld by the table of the person's own residence, and a missing table is never taken
    to mean no tax.
-7. Nobody is paid twice by one team, and no team is paid twice.
+7. Nobody is paid twice by one team, and no team is paid twice, even under names that differ only in
+   case or invisible characters.
 8. A statement adds up, so its fine and its transfer fee are only the parts that were collected.
 9. The command exits with 3 if any of its output was lost, whether that was a report or the help.
 10. No tax is withheld from a share at or under its table's threshold, and a larger share is taxed

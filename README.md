@@ -86,11 +86,14 @@ The arena retains fines, transfer fees, the prizes for empty places and awards w
 (*unawarded*), and the games pot of a team in which nobody's games count (*unallocated*).
 [NOTES.md](NOTES.md) has the rules that the brief doesn't give.
 
-People are known only by name, which has two limits:
+People are known only by name, which has three limits:
 
 - Each team's payment to a person is taxed by itself, with its own threshold and brackets. A coach
   of two teams is taxed on each share, and never on their sum, and pays two transfer fees. An award
   that lists them under both teams gives them two parts.
+- Case makes no new name, and since the input doesn't give a name's language, `I`, `İ`, `ı` and `i`
+  are one letter. Other accents count. So `Yılmaz` and `Yilmaz` are one name, while `Hòa` and `Hoà`
+  are two, as are `Νίκος` and `ΝΙΚΟΣ`.
 - Names that only look alike, as with full-width or Cyrillic letters, belong to different people or
   teams, and both are paid.
 

@@ -79,8 +79,13 @@ def pay_team(team, prize, parts, tables):
     }
 
 
+@cache
+def plain_name(name):
+    return " ".join(re.sub("[Iİıi]\u0307?", "i", name).lower().split())
+
+
 def name_key(*names):
-    return tuple(" ".join(name.lower().split()) for name in names)
+    return tuple(map(plain_name, names))
 
 
 def pay_awards(event):
@@ -305,7 +310,7 @@ def some_table():
 def some_team(name, size):
     members = [
         {
-            "name": f"member {i}",
+            "name": f"İpek Yılmaz {i}",
             "role": rng.choice(["player", "substitute", "coach"]),
             "residence": rng.choice(["KR", "US"]),
             "games": rng.choice([0, 1, 3, 7, 2**32 - 1]),
@@ -341,7 +346,7 @@ def add_fees(event):
 
 def some_winners(people):
     count = min(rng.choice([0, 1, 1, 2, 3, 7]), len(people))
-    retype = rng.choice([str, str.upper, lambda name: f" {name}".replace(" ", "  ")])
+    retype = rng.choice([str, str.upper, str.lower, lambda name: f" {name}".replace(" ", "  ")])
     return [{"team": retype(team), "name": retype(name)} for team, name in rng.sample(people, count)]
 
 
