@@ -918,3 +918,37 @@ test "an award and a search find a Turkish name by its capitals" with scenarios 
     expect page.ends_with("Your payment 14,383,201")
   })
 }
+
+test "a control character or a blank Braille cell makes no second person" with scenarios {
+  twins = [
+    ("Echo\u{8}", `Echo\x08`),
+    ("Ec\u{0}ho", `Ec\x00ho`),
+    ("Echo\u{9b}", `Echo\xc2\x9b`),
+    ("Echo\u{2800}", "Echo\u{2800}"),
+  ]
+
+  with_tool(() => {
+    for (twin, printed) in twins {
+      expect run_with_pair("Echo", twin) == refusal("{printed} is listed twice in Tigers")
+    }
+  })
+}
+
+test "a name of only a control character or a blank Braille cell is blank" with scenarios {
+  with_tool(() => {
+    for name in ["\u{0}", "\u{7f}", "\u{2800}"] {
+      expect run_edited(`"Echo"`, json.quote(name))
+        == refusal(`"standings[0].teams[0].members[1].name": can't be blank`)
+      expect run_edited(`"Cranes"`, json.quote(name))
+        == refusal(`"standings[1].teams[0].name": can't be blank`)
+      expect run_with_awards([award(name, 1, [])]) == refusal(`"awards[0].name": can't be blank`)
+    }
+  })
+}
+
+test "a tab in a name counts as a space" with scenarios {
+  with_tool(() => {
+    expect run_with_pair("Kim\tMin", "Kim Min") == refusal("Kim Min is listed twice in Tigers")
+    expect payments_to_pair("Kim\tMin", "KimMin") == (7_862_401, 7_862_400)
+  })
+}
