@@ -152,8 +152,13 @@ fn chars_where(is_wanted: fn(Char) -> Bool) -> List<Char> {
   found
 }
 
-const invisibles = chars_where(unicode.is_default_ignorable)
-const spaces = chars_where(char => char.is_space())
+// These are all of the control characters but tabs and line breaks.
+const controls = chars_where(char => {
+  char is '\u{0}'..='\u{8}' | '\u{e}'..='\u{1f}' | '\u{7f}'..='\u{84}' | '\u{86}'..='\u{9f}'
+})
+
+const invisibles = controls + chars_where(unicode.is_default_ignorable)
+const spaces = chars_where(char => char.is_space() or char == '\u{2800}')
 
 fn expect_same_name(name: Str, twin: Str) {
   expect won_by([name, twin]).settle() fails ListedTwice.member(_, _)
@@ -209,6 +214,14 @@ test "the four i's are one letter under any accents, and the accents still count
 test "a dot counts on any other letter, and on top of an i's accent" {
   start = each("Iz", "ie", "ij", "í", "i ")
   expect won_by([start, "{start}{dot_above}"]).settle() succeeds
+}
+
+test "every character that can't be seen counts for nothing, or as a space" {
+  for char in invisibles {
+    expect_same_name("Kim Min", "{char}K{char}im {char} Min{char}")
+  }
+
+  for char in spaces { expect_same_name("Kim Min", "{char}Kim{char}Min{char}") }
 }
 
 test "an invisible character anywhere makes no new name" (start: Text, end: Text, pick: u16) {
