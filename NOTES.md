@@ -68,6 +68,8 @@
   awards. Names are compared, and looked up, without regard to case, invisible characters,
   surrounding spaces, or the kind or number of spaces between words. A residence must match its
   table exactly.
+- In a name, tabs, line breaks and the blank Braille cell, U+2800, count as spaces, and other control
+  characters are invisible. A name with only spaces and invisible characters is blank.
 - A member who is paid nothing still needs a withholding table, and still gets a statement.
 - A statement shows the team's figures, but names no teammate, no other winner, and no award that
   the person didn't win.

@@ -7,8 +7,17 @@ pub type Name = Text where not key(it).is_empty(), "can't be blank"
 // Two names have the same key if they differ only in case, in invisible characters, in spaces at
 // their ends, or in the kind or number of spaces between their words. Pasted names often do.
 pub fn key(name: Str) -> Text {
-  visible = Text.from_chars(name.char_list().filter(char => not unicode.is_default_ignorable(char)))
+  visible = Text.from_chars(name.char_list().filter_map(as_seen))
   with_plain_i(unicode.name_key(unicode.words(visible).join(" ")))
+}
+
+const blank_braille = '\u{2800}'
+
+// Spaces come first, since tabs and line breaks are control characters too.
+fn as_seen(char: Char) -> Char? {
+  if char.is_space() or char == blank_braille { return ' ' }
+  if unicode.is_default_ignorable(char) or unicode.category(char) is :control { return none }
+  char
 }
 
 const dot_above = "\u{307}"

@@ -81,6 +81,7 @@ def pay_team(team, prize, parts, tables):
 
 @cache
 def plain_name(name):
+    name = re.sub("[\0-\x1f\x7f-\x9f]", "", re.sub("[\t-\r\x85\u2800]", " ", name))
     return " ".join(re.sub("[Iİıi]\u0307?", "i", name).lower().split())
 
 
@@ -346,7 +347,8 @@ def add_fees(event):
 
 def some_winners(people):
     count = min(rng.choice([0, 1, 1, 2, 3, 7]), len(people))
-    retype = rng.choice([str, str.upper, str.lower, lambda name: f" {name}".replace(" ", "  ")])
+    gap = rng.choice(["  ", "\t", "\u2800", "\b \x9b"])
+    retype = rng.choice([str, str.upper, str.lower, lambda name: f" {name}".replace(" ", gap)])
     return [{"team": retype(team), "name": retype(name)} for team, name in rng.sample(people, count)]
 
 
