@@ -4,9 +4,12 @@ import ctypes
 import ctypes.util
 import json
 import os
+import random
+import re
 import subprocess
 import sys
 from pathlib import Path
+from unicodedata import bidirectional
 
 library = ctypes.util.find_library("fribidi")
 if not library:
@@ -17,6 +20,7 @@ fribidi = ctypes.CDLL(library)
 LEFT_TO_RIGHT = 0x110
 NO_MARKS = str.maketrans("", "", "\u200e\u200f\u061c")
 EXAMPLE = (Path(__file__).parent.parent / "examples/final.json").read_bytes()
+rng = random.Random(2027)
 
 
 def run(event, command, *names):
@@ -64,7 +68,70 @@ def check_award(award, team, player):
     assert page[-1].split() == ["Your", "payment", "10,485,911"]
 
 
+def event_with(rows):
+    """For each award, team and player, the player is the whole team, and wins the award."""
+    member = {"role": "player", "residence": "KR", "games": 1}
+    teams = [
+        {"name": team, "organization_percent": 10, "members": [{"name": player, **member}]}
+        for _, team, player in rows
+    ]
+    awards = [
+        {"name": award, "amount": 1234, "winners": [{"team": team, "name": player}]}
+        for award, team, player in rows
+    ]
+    return {**json.loads(EXAMPLE), "standings": [{"place": 1, "teams": teams}], "awards": awards}
+
+
+def cells_and_gaps(line):
+    return re.split("( {2,})", line.translate(NO_MARKS))
+
+
+def check_order(line):
+    seen = laid_out(line)
+    for part in cells_and_gaps(line):
+        assert sorted(seen[: len(part)]) == sorted(part), f"{part!a} leaves its place in {line!a}"
+        seen = seen[len(part) :]
+
+
+def runs_right_to_left(line):
+    """Arabic numbers do too, if they're in more than one cell."""
+    kinds = [set(map(bidirectional, part)) for part in cells_and_gaps(line)]
+    return any(each & {"R", "AL"} for each in kinds) or sum("AN" in each for each in kinds) > 1
+
+
+def has_marks(line):
+    return line != line.translate(NO_MARKS)
+
+
+def some_name():
+    visible = ["a", "a b", "하", "נ", "נ ר", "ن", "ܐ", "ހ", "ߊ", "𞤀", "؟", "7", "٧", "۷", *"()[]-,%!"]
+    unseen = "\u200e\u200f\u061c\u202a\u202b\u202c\u202d\u202e\u2066\u2067\u2068\u2069\u2029\n\ufeff"
+    pieces = rng.choices(visible, k=rng.randint(1, 3)) + rng.choices(unseen, k=rng.randrange(3))
+    rng.shuffle(pieces)
+    return rng.choice(["", " "]) + "".join(pieces) + rng.choice(["", " ", "\u064e"])
+
+
+def check_random_names():
+    event = event_with([(some_name(), some_name(), some_name())])
+    event["name"] = some_name()
+    event["awards"].append({"name": f"z{some_name()}", "amount": 5, "winners": []})
+    for line in run(event, "summary") + run(event, "statements"):
+        check_order(line)
+        assert runs_right_to_left(line) or not has_marks(line), f"{line!a} needs no marks"
+
+
+def check_every_character():
+    """This leaves out unassigned characters, and ordinary left-to-right ones."""
+    chars = [char for char in map(chr, range(0x110000)) if bidirectional(char) not in ("", "L")]
+    event = event_with([(f"{i}:{char}", f"{i}:{char}", "a") for i, char in enumerate(chars)])
+    for line in run(event, "summary"):
+        assert has_marks(line) == runs_right_to_left(line), f"the marks are wrong in {line!a}"
+
+
 for name in ["النمور", "נמרים", "נמרים\u200e"]:
     check_team_row(name)
 
 check_award(award="الأفضل", team="النمور", player="سامي")
+check_every_character()
+for _ in range(500):
+    check_random_names()
