@@ -30,7 +30,10 @@
 14. A transfer fee changes nobody's share before tax, nobody's tax, no organization's cut, and nothing
     on the statement of someone with another residence.
 15. Input with no transfer fees has the amounts, summary and statements that it had before there were
-    fees.
+    fees, apart from direction marks.
+16. Laid out from left to right by Unicode's rules, every name and figure stays in its own column,
+    whatever direction marks the input has. Marks are added only to lines with right-to-left text,
+    and never to the JSON.
 
 ## Other rules
 - The arena keeps a fine. The part that the prize can't cover is reported as uncollected, and is no
@@ -73,5 +76,7 @@
 - A member who is paid nothing still needs a withholding table, and still gets a statement.
 - A statement shows the team's figures, but names no teammate, no other winner, and no award that
   the person didn't win.
+- A cell with right-to-left text has a left-to-right mark, U+200E, on each side. Arabic-Indic numbers
+  count as such text if two cells of a row have them, since those could swap places.
 - An unknown or repeated JSON field is refused.
 - To look up a name that begins with a dash, put `--` before the names on the command line.

@@ -1,8 +1,8 @@
 // Writes a settlement out, for people and for other programs.
 import json { Json }
 import printf
-import unicode
 import ./awards { AwardPayout }
+import ./columns
 import ./money { Percent }
 import ./names
 import ./placing { PlacingPayout }
@@ -87,7 +87,7 @@ fn team_table(placings: [PlacingPayout]) -> Text {
     }
   }
 
-  unicode.format_table(rows, [:left, :left, :right, :right, :right, :right, :right, :right])
+  columns.lay_out(rows, [:left, :left, :right, :right, :right, :right, :right, :right])
 }
 
 fn award_table(awards: [AwardPayout]) -> Text {
@@ -102,7 +102,7 @@ fn award_table(awards: [AwardPayout]) -> Text {
     }
   }
 
-  unicode.format_table(rows, [:left, :left, :left, :right])
+  columns.lay_out(rows, [:left, :left, :left, :right])
 }
 
 // Everyone's statements, with a blank line between them.
@@ -242,7 +242,7 @@ fn heading(text: Str) -> Text { printf.replace_control_chars(text) + "\n" }
 
 fn amounts(rows: [(Text, Int)]) -> Text {
   cells: List<List<Text>> = rows.map(((label, amount)) => ["  {label}", amount.with_commas()])
-  unicode.format_table(cells, [:left, :right])
+  columns.lay_out(cells, [:left, :right])
 }
 
 // The places that the teams occupy, such as 2 or 3-4.
