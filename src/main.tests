@@ -952,3 +952,36 @@ test "a tab in a name counts as a space" with scenarios {
     expect payments_to_pair("Kim\tMin", "KimMin") == (7_862_401, 7_862_400)
   })
 }
+
+const bolts_statement_without_games = """
+  Seoul Winter Final: statement for Bolt, in won
+  Foxes (tied for places 3-4), player, tax residence US
+  No games count on this team, so the arena retains its games pot of 12,600,000.
+    Team prize                      14,000,000
+    Team fine                                0
+    Organization's cut                       0
+    For players and coaches         14,000,000
+    Your fixed share, 10%            1,400,000
+    Your share for 0 games at 100%           0
+    Your share before tax            1,400,000
+    Income tax withheld               -280,000
+    Local tax withheld                 -28,000
+    Your payment                     1,092,000
+
+  """
+
+test "a team's statements say so if the arena retains its games pot" with scenarios {
+  with_tool(() => {
+    input = example()
+      .replace(`"games": 5`, `"games": 0`)
+      .replace(`"Bolt",`, `"Bolt", "contract": { "fixed_percent": 10 },`)
+    expect run_command("statement - Foxes Bolt", input: input)
+      == CommandResult { stdout: bolts_statement_without_games }
+    expect run_command("statement - Foxes Linh", input: input).stdout.lines()[2]
+      == bolts_statement_without_games.lines()[2]
+    expect statement_words(input, "Foxes Linh").ends_with("Your payment 0")
+
+    // The Magpies played no games either, but their fine leaves no pot.
+    expect run_command("statements -", input: input).stdout.count("No games count") == 2
+  })
+}
