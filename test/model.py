@@ -188,9 +188,12 @@ def statement_rows(event_name, placing, team, statement, parts):
     games = "1 game" if member["games"] == 1 else f"{member['games']:,} games"
     fixed_percent = percent_text(member["contract"]["fixed_percent"])
     game_percent = percent_text(member["contract"]["game_percent"])
+    pot = team["unallocated"]
+    retained = f"No games count on this team, so the arena retains its games pot of {pot:,}."
     return [
         row(f"{event_name}: statement for {member['name']}, in won"),
         row(f"{team['name']} ({finish}), {member['role']}, tax residence {member['residence']}"),
+        *([row(retained)] if pot else []),
         row("Team prize", team["prize"]),
         row("Team fine", -team["fine_collected"]),
         row("Organization's cut", -team["organization_cut"]),
