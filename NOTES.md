@@ -30,10 +30,11 @@
 14. A transfer fee changes nobody's share before tax, nobody's tax, no organization's cut, and nothing
     on the statement of someone with another residence.
 15. Input with no transfer fees has the amounts, summary and statements that it had before there were
-    fees, apart from direction marks.
+    fees, apart from direction marks and the line for a retained games pot.
 16. Laid out from left to right by Unicode's rules, every name and figure stays in its own column,
     whatever direction marks the input has. Marks are added only to lines with right-to-left text,
     and never to the JSON.
+17. If the arena retains a games pot of more than 0 won, every statement of that team says so.
 
 ## Other rules
 - The arena keeps a fine. The part that the prize can't cover is reported as uncollected, and is no

@@ -83,7 +83,11 @@ This announces three prizes and an award in won, and gives the rest of the pool 
    `transfer_fees` in the totals, even at 0. Organizations pay no fee.
 
 The arena retains fines, transfer fees, the prizes for empty places and awards with no winners
-(*unawarded*), and the games pot of a team in which nobody's games count (*unallocated*).
+(*unawarded*), and the games pot of a team in which nobody's games count (*unallocated*). If it retains a games pot
+of more than 0 won, each of that team's statements says so in its third line:
+
+    No games count on this team, so the arena retains its games pot of 14,000,000.
+
 [NOTES.md](NOTES.md) has the rules that the brief doesn't give.
 
 People are known only by name, which has three limits:

@@ -190,7 +190,15 @@ fn statement_page(
   finish = (if placing.teams.size == 1 { "place " } else { "tied for places " }) + places(placing)
   heading("{event}: statement for {member.name}, in won")
     + heading("{team.name} ({finish}), {member.role.name}, tax residence {member.residence}")
+    + retained_pot_line(team)
     + amounts(statement_lines(team, statement, winnings.parts(team.name, member.name)))
+}
+
+// Without this line, the pot would seem to have gone to the person's teammates.
+fn retained_pot_line(team: TeamPayout) -> Text {
+  if team.unallocated == 0 { return "" }
+  pot = team.unallocated.with_commas()
+  "No games count on this team, so the arena retains its games pot of {pot}.\n"
 }
 
 // Says that the last line is the total of those above it.
