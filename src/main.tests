@@ -14,6 +14,10 @@ fn refusal(message: Str) -> CommandResult {
   CommandResult { exit_code: 1, stderr: "payouts: {message}\n" }
 }
 
+fn table_refusal(residence: Str, message: Str) -> CommandResult {
+  refusal("{message} (in the table for {residence})")
+}
+
 // Settles the example, with one piece of its text replaced by another.
 fn run_edited(from: Str, to: Str) -> CommandResult {
   run_command("json -", input: example().replace(from, to))
@@ -51,7 +55,6 @@ test "a required field that's left out is refused, and isn't taken to be 0" with
     (`"base_prize": 100000000,`, "base_prize"),
     (`"sales": 48000012,`, "merchandise.sales"),
     (`, "percent": 25`, "merchandise.percent"),
-    (`"income_percent": 3,`, "withholding.*.brackets[0].income_percent, line 7"),
     (`"place": 1,`, "standings[0].place"),
     (`"organization_percent": 20,`, "{tigers}.organization_percent"),
     (`"residence": "US",`, "{tigers}.members[1].residence"),
@@ -62,6 +65,9 @@ test "a required field that's left out is refused, and isn't taken to be 0" with
     for (field, path) in omissions {
       expect run_edited(field, "") == refusal("\"{path}\": is needed")
     }
+
+    expect run_edited(`"income_percent": 3,`, "")
+      == table_refusal("KR", `"withholding.*.brackets[0].income_percent, line 7": is needed`)
   })
 }
 
@@ -119,14 +125,18 @@ test "places may have equal percents" with scenarios {
 
 test "mistakes in the withholding tables are refused" with scenarios {
   with_tool(() => {
-    bad_brackets = refusal(`"withholding.*.brackets, line 14": must start over 0 won, and rise`)
+    bad_brackets =
+      table_refusal("VN", `"withholding.*.brackets, line 14": must start over 0 won, and rise`)
     expect run_edited(`"over": 3000000`, `"over": 0`) == bad_brackets
     expect run_edited(`{ "income_percent": 0 },`, "") == bad_brackets
     expect run_edited(`"round_down_to": 10`, `"round_down_to": 0`)
-      == refusal(`"withholding.*.round_down_to, line 7": must be at least 1`)
-    expect run_edited("0.3", "97.1")
-      == refusal(`"withholding.*.brackets[0], line 7": the rates add up to more than 100`)
-    expect run_edited(`"US": `, `"KR": `) == refusal(`"withholding.*, line 8": appears twice`)
+      == table_refusal("KR", `"withholding.*.round_down_to, line 7": must be at least 1`)
+    expect run_edited("0.3", "97.1") == table_refusal(
+      "KR",
+      `"withholding.*.brackets[0], line 7": the rates add up to more than 100`,
+    )
+    expect run_edited(`"US": `, `"KR": `)
+      == table_refusal("KR", `"withholding.*, line 8": appears twice`)
     expect run_edited(`"US": `, `"CA": `)
       == refusal(`there's no withholding table for "US", the residence of Echo in Tigers`)
   })
@@ -163,8 +173,9 @@ test "a threshold in the input spares a share, or leaves it to every bracket" wi
 test "a threshold that isn't an amount in whole won is refused" with scenarios {
   path = `"withholding.*.tax_free_up_to, line 2"`
   with_tool(() => {
-    expect run_with_threshold("-1", 150_000) == refusal("{path}: can't be negative")
-    expect run_with_threshold("0.5", 150_000) == refusal("{path}: must be a whole number")
+    expect run_with_threshold("-1", 150_000) == table_refusal("KR", "{path}: can't be negative")
+    expect run_with_threshold("0.5", 150_000)
+      == table_refusal("KR", "{path}: must be a whole number")
   })
 }
 
@@ -785,7 +796,7 @@ test "a fee that isn't an amount in whole won is refused" with scenarios {
       ("9223372036854775808", "is out of range"),
     ] {
       expect run_command("json -", input: with_fee(example(), "US", fee))
-        == refusal("{path}: {reason}")
+        == table_refusal("US", "{path}: {reason}")
     }
   })
 }
@@ -983,5 +994,23 @@ test "a team's statements say so if the arena retains its games pot" with scenar
 
     // The Magpies played no games either, but their fine leaves no pot.
     expect run_command("statements -", input: input).stdout.count("No games count") == 2
+  })
+}
+
+test "a refusal for a mistake in a table names its residence" with scenarios {
+  with_tool(() => {
+    expect run_edited(`3000000, "income_percent": 20`, `3000000, "income_percent": 120`)
+      == table_refusal(
+        "VN",
+        `"withholding.*.brackets[1].income_percent, line 12": must be from 0 to 100`,
+      )
+    expect run_edited(`"brackets": [{ "income_percent": 3, "local_percent": 0.3 }],`, "")
+      == table_refusal("KR", `"withholding.*.brackets, line 7": is needed`)
+    expect run_edited(`"VN": {`, `"VN": { "transfer_fees": 1,`) == table_refusal(
+      "VN",
+      `"withholding.*": line 9: transfer_fees isn't allowed here. Did you mean transfer_fee?`,
+    )
+    expect run_command("json -", input: with_fee(example(), "US", "25,000"))
+      == table_refusal("US", "must be JSON, but has a syntax error at line 8, column 32")
   })
 }
