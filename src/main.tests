@@ -1014,3 +1014,25 @@ test "a refusal for a mistake in a table names its residence" with scenarios {
       == table_refusal("US", "must be JSON, but has a syntax error at line 8, column 32")
   })
 }
+
+test "no name or residence can add a line to a refusal, or control the terminal" with scenarios {
+  chars = List.filled_by(0x2100, code => u32(code)).filter_map(code => Char.of(code))
+  text = "x" + Text.from_chars(chars.filter(char => char.is_unsafe_to_print()))
+  quoted = json.quote(text)
+  with_tool(() => {
+    for input in [
+      with_fee(example(), "US", "-1").replace(`"US"`, quoted),
+      example().replace(`"round_down_to"`, quoted),
+      example().replace(`"US",`, "{quoted},"),
+      example_with_pair(text, text),
+      example_with_awards(100_000_000, [award(text, 1, [(text, text)])]),
+    ] {
+      run = run_command("json -", input: input)
+      expect run.exit_code == 1
+
+      // A tab is only a gap, and is printed as it is.
+      printed = run.stderr.replace("\t", " ").char_list()
+      expect printed.filter(char => char.is_unsafe_to_print()) == ['\n']
+    }
+  })
+}
