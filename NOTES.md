@@ -35,6 +35,7 @@
     whatever direction marks the input has. Marks are added only to lines with right-to-left text,
     and never to the JSON.
 17. If the arena retains a games pot of more than 0 won, every statement of that team says so.
+18. No name or residence can add a line to a report or a refusal, or control the terminal.
 
 ## Other rules
 - The arena keeps a fine. The part that the prize can't cover is reported as uncollected, and is no
@@ -67,6 +68,8 @@
 - A winner is a team and a name, so one name under two teams is two winners, and gets two parts.
 - A winner whose part of an award is 0 won still has its line on their statement and in the summary.
 - A refusal spells an award and its winner as `awards` does, so that the mistake can be found.
+- A refusal for a mistake inside a withholding table, even a syntax error, ends with the table's
+  residence, as in `(in the table for US)`. Input that isn't UTF-8 is a mistake in the whole file.
 - A role is only a label, so a coach whose `games` isn't 0 shares in the games pot.
 - A team's name is unique in the standings, a member's within the team, and an award's among the
   awards. Names are compared, and looked up, without regard to case, invisible characters,

@@ -3,6 +3,7 @@ part proofs/tournament
 
 import json { Json }
 import ./awards { Award, AwardMistake, AwardPayout }
+import ./json_mistakes
 import ./money { Won }
 import ./names
 import ./placing { Placing, PlacingPayout }
@@ -27,7 +28,7 @@ pub Tournament is Json { null_is_none = false }
 
 // Unknown fields are refused, since a misspelled "fine" would otherwise be no fine at all.
 pub fn Tournament.from_json(source: [u8]) -> Tournament fails json.Error {
-  json.decode_strict<Tournament>(source)
+  json.decode_strict<Tournament>(source) catch e { fail json_mistakes.with_residence(e, source) }
 }
 
 pub type Settlement {
