@@ -6,7 +6,7 @@ const left_to_right_mark = '\u{200e}'
 // `format_table` lets none of the input's direction marks through, so ours are added after it.
 pub fn lay_out(rows: [List<Text>], alignments: [Align]) -> Text {
   plain = unicode.format_table(rows, alignments)
-  if not has(plain, :right_to_left) and not has(plain, :arabic_number) { return plain }
+  if plain.is_ascii() or plain.chars.all(char => direction(char) is :other) { return plain }
 
   var marked = ""
   for i, line in plain.lines() {
@@ -44,8 +44,8 @@ fn has(text: Str, wanted: Direction) -> Bool {
 type Direction = right_to_left | arabic_number | other
 
 fn direction(char: Char) -> Direction {
-  // An accent just follows its letter.
-  if unicode.category(char) is :nonspacing_mark { return :other }
+  // Nothing before Hebrew runs from right to left, and an accent just follows its letter.
+  if Int(char) < 0x590 or unicode.category(char) is :nonspacing_mark { return :other }
 
   match Int(char) {
     0x600..=0x605 | 0x660..=0x669 | 0x66b | 0x66c | 0x6dd | 0x890 | 0x891 | 0x8e2 => :arabic_number
