@@ -103,7 +103,13 @@ fn Winnings.totals_in(self, team: Team) -> List<Won> {
     total_won(@awards, team.name, member.name) <= Int.max_value()
   }
 
-  team.members.map(member => Won(@parts(team.name, member.name).sum(part => part.amount)))
+  team.members.map(member => {
+    parts = @parts(team.name, member.name)
+
+    // Without this step, the prover doesn't reliably find that the sum can't overflow.
+    prove parts.sum(part => part.amount) <= Int.max_value()
+    Won(parts.sum(part => part.amount))
+  })
 }
 
 proof fn parts_add_up(awards: [AwardPayout], team: Str, name: Str) {
