@@ -22,6 +22,7 @@ spec fn has_winner(team: Team, part: WinnerPayout) -> Bool {
   team.name == part.team and team.members.any(member => member.name == part.name)
 }
 
+// This is why a name can't be listed twice in a team: both would get the same part of an award.
 proof fn reaches_one_member(part: WinnerPayout, team: Str, members: [Member]) {
   require members.all_distinct(member => names.key(member.name))
   claim members.sum(member => worth_to(part, team, member.name))
