@@ -1,11 +1,5 @@
 # Notes
 
-## Open question
-- What should happen when a transfer fee is more than what tax leaves of a share? Nobody's payment
-  may be negative, so the fee takes only what's left, and the payment is 0. Someone with nothing left,
-  as on a team that was fined its whole prize, pays no fee. But someone with a little left loses it
-  to a fee though no transfer is made, and the arena might rather waive the fee or hold the money.
-
 ## Rules that must always hold
 1. Payments, withholding and retained amounts equal the pool exactly.
 2. Tied teams equally share the prizes for the places they occupy, to within one won.
@@ -49,6 +43,8 @@
 - Nothing is withheld from an organization's cut, and it pays no transfer fee.
 - A transfer fee comes off a person's payment after tax, by their own residence's table, even if no
   tax was withheld. It's charged once on each statement, so someone on two teams pays it twice.
+- A fee that's more than tax leaves takes only what's left. The payment is then 0, and the statement
+  shows the part that was taken.
 - The arena retains the transfer fees. The part of a fee that a payment can't cover isn't reported,
   and isn't taken from that person's payment by another team.
 - A statement or the summary has a line for transfer fees only if some were charged. The JSON has

@@ -29,6 +29,12 @@ One person's statement looks like this:
 
 The command exits with 1 if it refuses the input or can't find the person, 2 for a wrong command
 line or an unreadable file, and 3 if any of its output was lost, as to a full disk or a closed pipe.
+A refusal for a mistake in a withholding table names its residence:
+
+    payouts: "withholding.*.transfer_fee, line 8": can't be negative (in the table for US)
+
+In the tables of the summary and the statements, right-to-left text such as an Arabic or Hebrew name
+has invisible marks around it, so that a mail program keeps the columns in order. The JSON has none.
 
 ## The input
 
@@ -83,8 +89,8 @@ This announces three prizes and an award in won, and gives the rest of the pool 
    `transfer_fees` in the totals, even at 0. Organizations pay no fee.
 
 The arena retains fines, transfer fees, the prizes for empty places and awards with no winners
-(*unawarded*), and the games pot of a team in which nobody's games count (*unallocated*). If it retains a games pot
-of more than 0 won, each of that team's statements says so in its third line:
+(*unawarded*), and the games pot of a team in which nobody's games count (*unallocated*). If it
+retains a games pot of more than 0 won, each of that team's statements says so in its third line:
 
     No games count on this team, so the arena retains its games pot of 14,000,000.
 
@@ -122,7 +128,8 @@ fn print_payments(source: [u8]) {
 A `Tournament` can also be built as a record, as in src/totals.tests. `settle` fails with
 `ListedTwice`, `PoolTooLarge`, `PoolMismatch`, `AwardMistake`, `WrongPlace` or `UnknownResidence`. A
 settlement's fields are read-only. `Totals(settlement)` adds up where the money goes, and `summary`,
-`all_statements`, `statement_for` and `as_json` write what the command prints.
+`all_statements`, `statement_for` and `as_json` write what the command prints. The failures of
+`settle` hold names as they were given, so escape their text before you print it, as the command does.
 
 ## What's proved, and what's tested
 
@@ -183,12 +190,17 @@ Only tested:
   members' part, the shares and the two taxes.
 - The summary, a statement's heading, labels and layout, that `statements` prints everyone's, and
   that a statement names no teammate, no other winner, and no award that the person didn't win.
-- That input with no fees has the summary and statements that it had before there were fees.
-- That a name can't add a line to a report, or control the terminal.
+- That input with no fees has the summary and statements that it had before there were fees,
+  apart from direction marks and the line for a retained games pot.
+- That a team's statements say when the arena retains its games pot, and how much that is.
+- That no name or residence can add a line to a report or to the command's refusal, or control the
+  terminal.
+- That names and figures stay in their columns beside right-to-left text, and that no other line has
+  marks. test/direction.py lays the reports out with FriBidi, and is skipped if that isn't installed.
 - That a command, or a function of payouts.stet, gives the report that was asked for.
 - That refused input or a person who isn't found exits with 1, and an unreadable file or a wrong
   command line with 2, with nothing on standard output.
-- Which mistake a refusal names and the figure that it prints, and what the help says.
+- Which mistake a refusal names, the figure and the residence that it prints, and what the help says.
 - Who gets an odd won in a split by percents or games, and that it never puts a place's prize above
   a higher place's.
 
