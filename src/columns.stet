@@ -8,9 +8,11 @@ pub fn lay_out(rows: [List<Text>], alignments: [Align]) -> Text {
   plain = unicode.format_table(rows, alignments)
   if plain.is_ascii() or plain.chars.all(char => direction(char) is :other) { return plain }
 
+  // `lines` would drop a byte-order mark from the start of the first cell.
+  lines = plain.split('\n').list()
   var marked = ""
-  for i, line in plain.lines() {
-    row = rows.get(i) else panic("a table has one line for each row")
+  for i, row in rows {
+    line = lines.get(i) else panic("a table has one line for each row")
     marked.add(with_marks(line, row.map(cell => as_printed(cell))) + "\n")
   }
 

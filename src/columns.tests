@@ -21,6 +21,10 @@ test "Arabic numbers have marks only if they could swap places" {
     == ["{seven}  b  1", "|{seven}|  |{seven}|  1"]
 }
 
+test "a table may begin with a byte-order mark" {
+  expect shown([["\u{feff}\u{5d0}", "b", "1"]]) == ["|\u{feff}\u{5d0}|  b  1"]
+}
+
 test "nothing but marks is added to a table" (cells: List<List<(Text, Bool, Text)>>) {
   rows = cells.map(row => row.map(((start, is_hebrew, end)) => {
     if is_hebrew { "{start}\u{5d0}{end}" } else { start + end }
