@@ -1,16 +1,11 @@
-import ./roster { Member }
-
-fn team_of(name: Name, members: [Str]) -> Team {
-  Team {
-    name,
-    organization_percent: 0,
-    members: members.map(each => Member { name: each, role: :player, residence: "KR", games: 1 }),
-  }
-}
+import ./samples { players, team_of }
 
 const final_standings: List<Placing> = [
-  Placing { place: 1, teams: [team_of("Tigers", ["Echo", "Kim"])] },
-  Placing { place: 2, teams: [team_of("Cranes", ["Dawn"]), team_of("Red Foxes", ["Kim"])] },
+  Placing { place: 1, teams: [team_of("Tigers", players(["Echo", "Kim"]))] },
+  Placing {
+    place: 2,
+    teams: [team_of("Cranes", players(["Dawn"])), team_of("Red Foxes", players(["Kim"]))],
+  },
 ]
 
 const echo = Winner { team: "Tigers", name: "Echo" }

@@ -1,20 +1,14 @@
 import ./awards { Award, Winner }
-import ./placing { Placing }
-import ./roster { Contract, Member }
-import ./team { Team }
+import ./samples { final_won_by, flat_table, player, team_of }
 import ./tournament { Tournament }
-import ./withholding { Bracket, Table }
 
 fn settlement_with_every_text(text: Str) -> Settlement {
-  member = Member { name: text, role: :player, residence: text, games: 1 }
-  team = Team { name: text, organization_percent: 0, members: [member] }
   Tournament {
+    ..final_won_by(team_of(text, [player(text, residence: text)])),
     name: text,
-    base_prize: 1_000,
     place_percents: [100],
     awards: [Award { name: text, amount: 100, winners: [Winner { team: text, name: text }] }],
-    withholding: Map.of_pairs([(text, Table { brackets: [Bracket { income_percent: 3 }] })]),
-    standings: [Placing { place: 1, teams: [team] }],
+    withholding: Map.of_pairs([(text, flat_table(3))]),
   }.settle()
 }
 
@@ -61,25 +55,18 @@ test "a team's statements account for all that's for its players and coaches" (
   base_prize: u32,
   fine: u16,
 ) {
-  members = List.filled_by(terms.size, i => Member {
-    name: "Member {i}",
-    role: :player,
-    residence: "KR",
-    games: if terms[i].has_played { 3 } else { 0 },
-    contract: Contract {
+  members = List.filled_by(
+    terms.size,
+    i => player(
+      "Member {i}",
+      games: if terms[i].has_played { 3 } else { 0 },
       fixed_percent: if terms[i].has_fixed_share { 25 } else { 0 },
       game_percent: if terms[i].has_rate { 50 } else { 0 },
-    },
-  })
+    ),
+  )
 
-  team = Team { name: "Foxes", fine, organization_percent: 10, members }
-  settlement = Tournament {
-    name: "Final",
-    base_prize,
-    place_percents: [100],
-    withholding: Map.of_pairs([("KR", Table { brackets: [Bracket { income_percent: 3 }] })]),
-    standings: [Placing { place: 1, teams: [team] }],
-  }.settle()
+  foxes = team_of("Foxes", members, fine, organization_percent: 10)
+  settlement = Tournament { ..final_won_by(foxes), base_prize, place_percents: [100] }.settle()
 
   pages = members.filter_map(member => statement_for(settlement, "Foxes", member.name))
   shared = pages.sum(page => figure(page, "  Your share before tax") else panic("it has a share"))

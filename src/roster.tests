@@ -1,6 +1,8 @@
+import ./samples { player }
+
+// Names make no difference to a division.
 fn member(games: u32, fixed_percent: Percent = 0, game_percent: Percent = 100) -> Member {
-  contract = Contract { fixed_percent, game_percent }
-  Member { name: "Haneul", role: :player, residence: "KR", games, contract }
+  player("Haneul", games, fixed_percent: fixed_percent, game_percent: game_percent)
 }
 
 fn totals(amount: Won, members: Roster) -> List<Int> {

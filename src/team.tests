@@ -1,28 +1,25 @@
-import ./roster { Contract }
-import ./withholding { Bracket, Table }
+import ./samples {
+  fees_and_payments, flat_table, player, players, taxes_and_payments, team_of, threshold_table,
+}
 
-const tables: Tables = Map.of_pairs([
-  ("KR", Table { brackets: [Bracket { income_percent: 3, local_percent: 0.3 }] }),
-  ("US", Table { brackets: [Bracket { income_percent: 20, local_percent: 2 }] }),
-])
+const tables: Tables = Map.of_pairs([("KR", flat_table(3, 0.3)), ("US", flat_table(20, 2))])
+const with_threshold: Tables = Map.of_pairs([("KR", threshold_table), ("US", flat_table(20, 2))])
+
+fn tables_with_fee(plain: Tables, residence: Str, transfer_fee: Won) -> Tables {
+  var charging = plain
+  charging[residence].transfer_fee = transfer_fee
+  charging
+}
 
 fn tigers(fine: Won) -> Team {
-  Team {
-    name: "Tigers",
-    fine,
-    organization_percent: 20,
-    members: [
-      Member { name: "Haneul", role: :player, residence: "KR", games: 6 },
-      Member { name: "Echo", role: :substitute, residence: "US", games: 3 },
-      Member {
-        name: "Park",
-        role: :coach,
-        residence: "KR",
-        games: 0,
-        contract: Contract { fixed_percent: 10 },
-      },
-    ],
-  }
+  echo = Member { ..player("Echo", games: 3, residence: "US"), role: :substitute }
+  park = Member { ..player("Park", games: 0, fixed_percent: 10), role: :coach }
+  team_of("Tigers", [player("Haneul", games: 6), echo, park], fine, organization_percent: 20)
+}
+
+fn cranes(frosts_residence: Str) -> Team {
+  members = [player("Dawn", fixed_percent: 20), player("Frost", residence: frosts_residence)]
+  team_of("Cranes", members, fine: 75_000, organization_percent: 20)
 }
 
 test "the fine comes first, then the cut, the shares and each person's tax" {
@@ -51,39 +48,12 @@ test "a residence with no table is refused, even if there's nothing to pay" {
   }
 }
 
-const with_threshold: Tables = Map.of_pairs([
-  (
-    "KR",
-    Table {
-      brackets: [Bracket { income_percent: 4, local_percent: 0.4 }],
-      round_down_to: 10,
-      tax_free_up_to: 250_000,
-    },
-  ),
-  ("US", Table { brackets: [Bracket { income_percent: 20, local_percent: 2 }] }),
-])
-
-fn resident(name: Name, games: u32) -> Member {
-  Member { name, role: :player, residence: "KR", games }
-}
-
-fn taxes_and_payments(payout: TeamPayout) -> List<(Won, Won, Won)> {
-  payout.statements.map(each => (each.tax.income, each.tax.local, each.payment))
-}
-
 test "an odd won can take a share over the threshold, and make its payment smaller" {
-  members = List.filled_by(5, i => resident("Player {i}", 5))
-  payout =
-    Team { name: "Cranes", organization_percent: 0, members }.pay(1_250_001, [0; 5], with_threshold)
+  members = List.filled_by(5, i => player("Player {i}", games: 5))
+  payout = team_of("Cranes", members).pay(1_250_001, [0; 5], with_threshold)
   expect payout.statements[0].share == Share { fixed: 0, for_games: 250_001 }
   expect taxes_and_payments(payout)[0] == (10_000, 1_000, 239_001)
   expect taxes_and_payments(payout)[each(1..5)] == (0, 0, 250_000)
-}
-
-fn cranes(frosts_residence: Str) -> Team {
-  dawn = Member { ..resident("Dawn", 1), contract: Contract { fixed_percent: 20 } }
-  frost = Member { ..resident("Frost", 1), residence: frosts_residence }
-  Team { name: "Cranes", fine: 75_000, organization_percent: 20, members: [dawn, frost] }
 }
 
 test "the threshold is for a person's two shares together, after the fine and the cut" {
@@ -106,20 +76,9 @@ test "no fine, cut or teammate's contract takes any of an award" {
   expect taxes_and_payments(payout) == [(0, 0, 0), (2_000, 200, 7_800), (0, 0, 0)]
 }
 
-fn with_fee(plain: Tables, residence: Str, transfer_fee: Won) -> Tables {
-  var charging = plain
-  charging[residence].transfer_fee = transfer_fee
-  charging
-}
-
-fn fees_and_payments(payout: TeamPayout) -> List<(Won, Won)> {
-  payout.statements.map(each => (each.transfer_fee, each.payment))
-}
-
 test "a fee comes off after tax, and is charged even if no tax was withheld" {
-  members: List<Member> = [resident("Dawn", 1), resident("Frost", 1)]
-  team = Team { name: "Cranes", organization_percent: 0, members }
-  payout = team.pay(500_001, [0, 0], with_fee(with_threshold, "KR", 500))
+  team = team_of("Cranes", players(["Dawn", "Frost"]))
+  payout = team.pay(500_001, [0, 0], tables_with_fee(with_threshold, "KR", 500))
   expect payout.statements.map(each => each.share.for_games) == [250_001, 250_000]
   expect taxes_and_payments(payout) == [(10_000, 1_000, 238_501), (0, 0, 249_500)]
   expect payout.statements.map(each => each.transfer_fee) == [500, 500]
@@ -133,12 +92,12 @@ test "a fee takes no more than tax leaves, and no teammate pays the rest" {
     (Int.max_value(), 234_000, 0),
   )
 
-  payout = tigers(250_000).pay(1_500_000, [0, 0, 0], with_fee(tables, "US", fee))
+  payout = tigers(250_000).pay(1_500_000, [0, 0, 0], tables_with_fee(tables, "US", fee))
   expect payout.statements[1].tax == Tax { income: 60_000, local: 6_000 }
   expect fees_and_payments(payout) == [(0, 580_200), (collected, payment), (0, 96_700)]
 }
 
 test "after a fine of the whole prize, only an award's winner pays a fee" {
-  payout = tigers(1_200).pay(1_000, [10_000, 0, 0], with_fee(tables, "KR", 500))
+  payout = tigers(1_200).pay(1_000, [10_000, 0, 0], tables_with_fee(tables, "KR", 500))
   expect fees_and_payments(payout) == [(500, 9_170), (0, 0), (0, 0)]
 }

@@ -1,22 +1,18 @@
 import ./placing { Placing }
-import ./roster { Contract, Member }
-import ./team { Team }
+import ./roster { Member }
+import ./samples { flat_table, player, team_of }
 import ./tournament { Tournament }
-import ./withholding { Bracket, Table }
 
 test "each kind of amount is added to its own total" {
-  contract = Contract { fixed_percent: 25 }
-  coach = Member { name: "Park", role: :coach, residence: "US", games: 0, contract }
-  tigers = Team { name: "Tigers", fine: 3_000, organization_percent: 20, members: [coach] }
-  rates = Table { brackets: [Bracket { income_percent: 20, local_percent: 2 }] }
+  coach = Member { ..player("Park", 0, "US", fixed_percent: 25), role: :coach }
+  tigers = team_of("Tigers", [coach], fine: 3_000, organization_percent: 20)
+  cranes = team_of("Cranes", [coach], fine: 5_500, organization_percent: 20)
   event = Tournament {
     name: "Final",
     base_prize: 20_000,
     place_percents: [50, 30, 20],
-    withholding: Map.of_pairs([("US", rates)]),
-    standings: [
-      Placing { place: 1, teams: [tigers, Team { ..tigers, name: "Cranes", fine: 5_500 }] },
-    ],
+    withholding: Map.of_pairs([("US", flat_table(20, 2))]),
+    standings: [Placing { place: 1, teams: [tigers, cranes] }],
   }
 
   expect Totals(event.settle()) == Totals {

@@ -4,63 +4,45 @@ import unicode
 import ./awards { Winner }
 import ./money { Percent }
 import ./report
-import ./withholding { Bracket, Table }
-
-// Each pair is a place, and the number of teams that finished in it.
-fn final(places: [(Int, Size)]) -> Tournament {
-  Tournament {
-    name: "Final",
-    base_prize: 1_000,
-    place_percents: [50, 25, 15, 10],
-    withholding: Map.of_pairs([("KR", Table { brackets: [Bracket { income_percent: 3 }] })]),
-    standings: List.filled_by(places.size, row => Placing {
-      place: places[row].0,
-      teams: List.filled_by(places[row].1, seat => team_named("{row}-{seat}")),
-    }),
-  }
+import ./samples {
+  final_of, final_won_by, flat_table, player, players, taxes_and_payments, team_of, team_prizes,
+  threshold_table,
 }
-
-fn player(name: Str) -> Member { Member { name, role: :player, residence: "KR", games: 1 } }
-
-fn team_named(name: Str) -> Team {
-  Team { name, organization_percent: 100, members: [player("Dawn")] }
-}
-
-fn team_prizes(places: [(Int, Size)]) -> List<Won> {
-  final(places).settle().placings.flat_map(placing => placing.teams.map(team => team.prize))
-}
+import ./team { TeamPayout }
+import ./withholding { Table }
 
 test "without ties, each team has its place's prize" {
-  expect team_prizes([(1, 1), (2, 1), (3, 1), (4, 1), (5, 1)]) == [500, 250, 150, 100, 0]
+  expect team_prizes(final_of([(1, 1), (2, 1), (3, 1), (4, 1), (5, 1)]).settle())
+    == [500, 250, 150, 100, 0]
 }
 
 test "tied teams share the prizes for the places that they occupy" {
-  expect team_prizes([(1, 1), (2, 1), (3, 2)]) == [500, 250, 125, 125]
-  expect team_prizes([(1, 2), (3, 2)]) == [375, 375, 125, 125]
-  expect team_prizes([(1, 1), (2, 3)]) == [500, 167, 167, 166]
+  expect team_prizes(final_of([(1, 1), (2, 1), (3, 2)]).settle()) == [500, 250, 125, 125]
+  expect team_prizes(final_of([(1, 2), (3, 2)]).settle()) == [375, 375, 125, 125]
+  expect team_prizes(final_of([(1, 1), (2, 3)]).settle()) == [500, 167, 167, 166]
 }
 
 test "a tie may run past the last paid place" {
-  expect team_prizes([(1, 3), (4, 3), (7, 1)]) == [300, 300, 300, 34, 33, 33, 0]
+  expect team_prizes(final_of([(1, 3), (4, 3), (7, 1)]).settle()) == [300, 300, 300, 34, 33, 33, 0]
 }
 
 test "the prizes for empty places are unawarded" {
-  expect final([(1, 2)]).settle().unawarded == 250
-  expect final([(1, 4)]).settle().unawarded == 0
-  expect final([]).settle().unawarded == 1_000
+  expect final_of([(1, 2)]).settle().unawarded == 250
+  expect final_of([(1, 4)]).settle().unawarded == 0
+  expect final_of([]).settle().unawarded == 1_000
 }
 
 test "places that overlap, leave a gap or are out of order are refused" {
-  expect final([(1, 2), (2, 1)]).settle() fails WrongPlace { given: 2, expected: 3 }
-  expect final([(1, 1), (1, 1)]).settle() fails WrongPlace { given: 1, expected: 2 }
-  expect final([(1, 1), (3, 1)]).settle() fails WrongPlace { given: 3, expected: 2 }
-  expect final([(2, 1), (1, 1)]).settle() fails WrongPlace { given: 2, expected: 1 }
+  expect final_of([(1, 2), (2, 1)]).settle() fails WrongPlace { given: 2, expected: 3 }
+  expect final_of([(1, 1), (1, 1)]).settle() fails WrongPlace { given: 1, expected: 2 }
+  expect final_of([(1, 1), (3, 1)]).settle() fails WrongPlace { given: 3, expected: 2 }
+  expect final_of([(2, 1), (1, 1)]).settle() fails WrongPlace { given: 2, expected: 1 }
 }
 
 // Settles a tournament that a caller has changed after building it.
 fn settle_with(percents: List<Percent>, members: List<Member>) -> Settlement {
   tasks.isolated(() => {
-    var event = final([(1, 1)])
+    var event = final_of([(1, 1)])
     event.place_percents = percents
     event.standings[0].teams[0].members = members
     event.settle()
@@ -76,16 +58,11 @@ test "a caller's code can't settle rising percents, or a team with no members" {
 }
 
 test "one team's terms change no other team's payout" (fine: Won, cut: Percent, member: Member) {
-  var event = final([(1, 1), (2, 3), (5, 1)])
-  event.withholding[member.residence] = Table { brackets: [Bracket { income_percent: 20 }] }
+  var event = final_of([(1, 1), (2, 3), (5, 1)])
+  event.withholding[member.residence] = flat_table(20)
   var expected = event.settle()
 
-  event.standings[1].teams[1] = Team {
-    name: "Tigers",
-    fine,
-    organization_percent: cut,
-    members: [member],
-  }
+  event.standings[1].teams[1] = team_of("Tigers", [member], fine, cut)
 
   changed = event.settle()
   expected.placings[1].teams[1] = changed.placings[1].teams[1]
@@ -93,15 +70,15 @@ test "one team's terms change no other team's payout" (fine: Won, cut: Percent, 
 }
 
 test "a team that's listed twice is refused, however it's typed" {
-  var event = final([(1, 1), (2, 1)])
+  var event = final_of([(1, 1), (2, 1)])
   event.standings[0].teams[0].name = "Tigers"
   event.standings[1].teams[0].name = "TIGERS "
   expect event.settle() fails ListedTwice.team("TIGERS ")
 }
 
 test "a name may appear in two teams, but not twice in one" {
-  member = Member { name: "김민준", role: :player, residence: "KR", games: 1 }
-  var event = final([(1, 2)])
+  member = player("김민준")
+  var event = final_of([(1, 2)])
   for edit team in event.standings[0].teams { team.members = [member] }
   expect event.settle().placings[0].teams.map(team => team.statements.size) == [1, 1]
 
@@ -110,12 +87,9 @@ test "a name may appear in two teams, but not twice in one" {
 }
 
 test "each team's payment to one person is taxed by itself, with its own threshold" {
-  park = Member { name: "Park", role: :coach, residence: "KR", games: 1 }
-  var event = final([(1, 2)])
-  event.withholding["KR"] = Table {
-    brackets: [Bracket { income_percent: 20 }],
-    tax_free_up_to: 375,
-  }
+  park = Member { ..player("Park"), role: :coach }
+  var event = final_of([(1, 2)])
+  event.withholding["KR"] = Table { ..flat_table(20), tax_free_up_to: 375 }
 
   for edit team in event.standings[0].teams {
     team.organization_percent = 0
@@ -125,21 +99,18 @@ test "each team's payment to one person is taxed by itself, with its own thresho
   expect event.settle().placings[0].teams.map(team => team.statements[0].payment) == [375, 375]
 }
 
-fn won_by(names: [Text]) -> Tournament {
-  var event = final([(1, 1)])
-  event.standings[0].teams[0].members = names.map(name => player(name))
-  event
-}
+fn tigers_with(names: [Str]) -> Tournament { final_won_by(team_of("Tigers", players(names))) }
 
 test "a member who's listed twice is refused, however the name is typed" {
   wide_space = "\u{3000}"
   as_separate_letters = "\u{1112}\u{1161}\u{1102}\u{1173}\u{11af}"
   again = each("Dawn", "dawn ", " DAWN", "하늘{wide_space}", as_separate_letters)
-  expect listed_twice(won_by(["Dawn", "하늘", "Frost", again]).standings) == :member("0-0", again)
+  expect listed_twice(tigers_with(["Dawn", "하늘", "Frost", again]).standings)
+    == :member("Tigers", again)
 }
 
 test "names that are only alike belong to different people" {
-  event = won_by(["Dawn", "Dawn2", "Da wn", "Dáwn", "하늘", "하늬"])
+  event = tigers_with(["Dawn", "Dawn2", "Da wn", "Dáwn", "하늘", "하늬"])
   expect event.settle().placings[0].teams[0].statements.size == 6
 }
 
@@ -161,14 +132,14 @@ const invisibles = controls + chars_where(unicode.is_default_ignorable)
 const spaces = chars_where(char => char.is_space() or char == '\u{2800}')
 
 fn expect_same_name(name: Str, twin: Str) {
-  expect won_by([name, twin]).settle() fails ListedTwice.member(_, _)
-  expect report.statement_for(won_by([twin]).settle(), "0-0", name) is not none
+  expect tigers_with([name, twin]).settle() fails ListedTwice.member(_, _)
+  expect report.statement_for(tigers_with([twin]).settle(), "Tigers", name) is not none
 
-  var event = final([(1, 2)])
-  event.standings[0].teams = [team_named(name), team_named(twin)]
+  var event = final_of([(1, 2)])
+  event.standings[0].teams = [team_of(name, [player("Dawn")]), team_of(twin, [player("Dawn")])]
   expect event.settle() fails ListedTwice.team(_)
 
-  event = won_by([name])
+  event = tigers_with([name])
   event.standings[0].teams[0].name = name
   event.awards = [Award { name, amount: 1, winners: [Winner { team: twin, name: twin }] }]
   expect event.settle().awards[0].winners[0].name == name
@@ -206,14 +177,14 @@ test "the four i's are one letter under any accents, and the accents still count
     for letter in ["I", "İ", "I{dot_above}", "ı"] {
       twin = unicode.nfc("K{letter}{marks}m")
       expect_same_name("Ki{marks}m", twin)
-      expect won_by(["Kim", twin]).settle() succeeds
+      expect tigers_with(["Kim", twin]).settle() succeeds
     }
   }
 }
 
 test "a dot counts on any other letter, and on top of an i's accent" {
   start = each("Iz", "ie", "ij", "í", "i ")
-  expect won_by([start, "{start}{dot_above}"]).settle() succeeds
+  expect tigers_with([start, "{start}{dot_above}"]).settle() succeeds
 }
 
 test "every character that can't be seen counts for nothing, or as a space" {
@@ -236,13 +207,13 @@ test "the kind and number of spaces make no new name" (start: Text, end: Text, p
 }
 
 test "one more letter anywhere makes a new name" (start: Text, end: Text) {
-  event = won_by(["A{start}{end}", "A{start}{each("x", "하", "2")}{end}"])
+  event = tigers_with(["A{start}{end}", "A{start}{each("x", "하", "2")}{end}"])
   expect event.settle().placings[0].teams[0].statements.size == 2
 }
 
 fn json_with(team: Str, member: Str) -> Text {
-  json.encode(won_by(["Dawn"]))
-    .replace(`"0-0"`, json.encode<Text>(team))
+  json.encode(tigers_with(["Dawn"]))
+    .replace(`"Tigers"`, json.encode<Text>(team))
     .replace(`"Dawn"`, json.encode<Text>(member))
 }
 
@@ -260,36 +231,21 @@ test "a name is accepted only if some of it can be seen" (picks: List<(Bool, u16
 }
 
 // Dawn and Frost share a prize of 400,000, and Dawn wins the award.
-fn taxes_and_payments(award: Won) -> List<(Won, Won, Won)> {
-  rates = Table {
-    brackets: [Bracket { income_percent: 4, local_percent: 0.4 }],
-    round_down_to: 10,
-    tax_free_up_to: 250_000,
-  }
-
-  cranes = Team {
-    name: "Cranes",
-    organization_percent: 0,
-    members: [player("Dawn"), player("Frost")],
-  }
-
-  dawn = Winner { team: "Cranes", name: "Dawn" }
-  event = Tournament {
+fn cranes_with_award(amount: Won) -> TeamPayout {
+  Tournament {
     name: "Final",
-    base_prize: 400_000 + award,
+    base_prize: 400_000 + amount,
     place_amounts: [400_000],
-    awards: [Award { name: "MVP", amount: award, winners: [dawn] }],
-    withholding: Map.of_pairs([("KR", rates)]),
-    standings: [Placing { place: 1, teams: [cranes] }],
-  }
-
-  payout = event.settle().placings[0].teams[0]
-  payout.statements.map(each => (each.tax.income, each.tax.local, each.payment))
+    awards: [Award { name: "MVP", amount, winners: [Winner { team: "Cranes", name: "Dawn" }] }],
+    withholding: Map.of_pairs([("KR", threshold_table)]),
+    standings: [Placing { place: 1, teams: [team_of("Cranes", players(["Dawn", "Frost"]))] }],
+  }.settle().placings[0].teams[0]
 }
 
 test "an award and a share are taxed as one sum, with one threshold" {
-  expect taxes_and_payments(50_000) == [(0, 0, 250_000), (0, 0, 200_000)]
-  expect taxes_and_payments(50_001) == [(10_000, 1_000, 239_001), (0, 0, 200_000)]
+  expect taxes_and_payments(cranes_with_award(50_000)) == [(0, 0, 250_000), (0, 0, 200_000)]
+  expect taxes_and_payments(cranes_with_award(50_001))
+    == [(10_000, 1_000, 239_001), (0, 0, 200_000)]
 }
 
 test "a winner has all of an award, whatever their terms, and no namesake has any" (
@@ -298,12 +254,12 @@ test "a winner has all of an award, whatever their terms, and no namesake has an
   cut: Percent,
   member: Member,
 ) {
-  var event = final([(1, 1), (2, 2)])
+  var event = final_of([(1, 1), (2, 2)])
   event.base_prize += amount
   event.awards = [Award { name: "MVP", amount, winners: [] }]
-  event.withholding[member.residence] = Table { brackets: [Bracket { income_percent: 20 }] }
+  event.withholding[member.residence] = flat_table(20)
   members: List<Member> = [player("Frost"), Member { ..member, name: "Dawn" }]
-  event.standings[1].teams[1] = Team { name: "Tigers", fine, organization_percent: cut, members }
+  event.standings[1].teams[1] = team_of("Tigers", members, fine, cut)
   var expected = event.settle()
 
   event.awards[0].winners = [Winner { team: "Tigers", name: "Dawn" }]
@@ -320,14 +276,14 @@ test "a winner has all of an award, whatever their terms, and no namesake has an
 }
 
 test "a settlement that was written before there were awards can still be read" {
-  settlement = final([(1, 2)]).settle()
+  settlement = final_of([(1, 2)]).settle()
   written = json.encode(settlement).replace(`,"awards":0`, "").replace(`,"awards":[]`, "")
   expect not written.contains("awards")
   expect json.decode<Settlement>(written) == settlement
 }
 
 test "a settlement that was written before there were transfer fees can still be read" {
-  settlement = final([(1, 2)]).settle()
+  settlement = final_of([(1, 2)]).settle()
   written = json.encode(settlement).replace(`,"transfer_fee":0`, "")
   expect not written.contains("transfer_fee")
   expect json.decode<Settlement>(written) == settlement

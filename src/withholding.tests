@@ -1,17 +1,15 @@
-fn flat(income_percent: Percent, local_percent: Percent, round_down_to: RoundingUnit = 1) -> Table {
-  Table { brackets: [Bracket { income_percent, local_percent }], round_down_to }
-}
+import ./samples { flat_table }
 
 test "each tax is rounded down by itself" {
-  expect flat(3, 0.3).tax_on(1_234_567) == Tax { income: 37_037, local: 3_703 }
-  expect flat(3, 0.3, 10).tax_on(1_234_567) == Tax { income: 37_030, local: 3_700 }
+  expect flat_table(3, 0.3).tax_on(1_234_567) == Tax { income: 37_037, local: 3_703 }
+  expect flat_table(3, 0.3, 10).tax_on(1_234_567) == Tax { income: 37_030, local: 3_700 }
 }
 
 test "the smallest and largest shares and rates" {
   most = Int.max_value()
-  expect flat(20, 2).tax_on(0) == Tax { income: 0, local: 0 }
-  expect flat(0, 0).tax_on(most) == Tax { income: 0, local: 0 }
-  expect flat(100, 0).tax_on(most) == Tax { income: most, local: 0 }
+  expect flat_table(20, 2).tax_on(0) == Tax { income: 0, local: 0 }
+  expect flat_table(0, 0).tax_on(most) == Tax { income: 0, local: 0 }
+  expect flat_table(100, 0).tax_on(most) == Tax { income: most, local: 0 }
 }
 
 test "a bracket taxes only the part that's over its threshold" {
@@ -27,7 +25,7 @@ test "a bracket taxes only the part that's over its threshold" {
 }
 
 test "a share up to the table's threshold isn't taxed, and a larger one is taxed whole" {
-  rates = Table { ..flat(4, 0.4, 10), tax_free_up_to: 250_000 }
+  rates = Table { ..flat_table(4, 0.4, 10), tax_free_up_to: 250_000 }
   expect rates.tax_on(each(0, 249_999, 250_000)) == Tax { income: 0, local: 0 }
   expect rates.tax_on(250_001) == Tax { income: 10_000, local: 1_000 }
   expect rates.tax_on(1_000_000) == Tax { income: 40_000, local: 4_000 }
@@ -35,8 +33,9 @@ test "a share up to the table's threshold isn't taxed, and a larger one is taxed
 
 test "without a threshold even one won is taxed, and with the largest nothing is" {
   most = Int.max_value()
-  expect flat(100, 0).tax_on(1) == Tax { income: 1, local: 0 }
-  expect Table { ..flat(50, 50), tax_free_up_to: most }.tax_on(most) == Tax { income: 0, local: 0 }
+  expect flat_table(100, 0).tax_on(1) == Tax { income: 1, local: 0 }
+  expect Table { ..flat_table(50, 50), tax_free_up_to: most }.tax_on(most)
+    == Tax { income: 0, local: 0 }
 }
 
 type HalfPercent = Percent where it <= 50
