@@ -1,37 +1,27 @@
 // These tests run the real main on a simulated machine.
 import json
 import server/scenarios { CommandResult, run_command, start_command }
-
-const example_bytes: [u8] = embed "../examples/final.json"
-
-fn example() -> Text { example_bytes.utf8() else panic("the example is UTF-8") }
+import ./command/inputs {
+  award, awards_field, example, example_percents, example_with, example_with_awards,
+  example_with_pair, with_fee,
+}
+import ./command/runs {
+  printed_json, refusal, run_edited, run_json, run_statement, run_statements, run_summary,
+  run_with_awards, table_refusal, words,
+}
+import ./samples { fees_and_payments, team_prizes }
 
 fn with_tool(scene: fn()) {
   scenarios.run(main, autostart: false, files: [("final.json", example())], scene)
 }
 
-fn refusal(message: Str) -> CommandResult {
-  CommandResult { exit_code: 1, stderr: "payouts: {message}\n" }
-}
-
-fn table_refusal(residence: Str, message: Str) -> CommandResult {
-  refusal("{message} (in the table for {residence})")
-}
-
-// Settles the example, with one piece of its text replaced by another.
-fn run_edited(from: Str, to: Str) -> CommandResult {
-  run_command("json -", input: example().replace(from, to))
-}
-
 test "json prints the settlement and its totals" with scenarios {
   with_tool(() => {
-    run = run_command("json final.json")
-    expect (run.exit_code, run.stderr) == (0, "")
-    printed = json.parse(run.stdout)
-    expect printed.at("settlement").at("pool").at("total").int() == 112_000_003
-    expect printed.at("totals").at("fines").int() == 17_000_000
-    winner = printed.at("settlement").at("placings").item(0).at("teams").item(0)
-    expect winner.at("statements").item(0).at("payment").int() == 21_660_801
+    expect run_command("json final.json") == run_json(example())
+    printed = printed_json(example())
+    expect printed.settlement.pool.total == 112_000_003
+    expect printed.totals.fines == 17_000_000
+    expect printed.settlement.placings[0].teams[0].statements[0].payment == 21_660_801
   })
 }
 
@@ -73,8 +63,8 @@ test "a required field that's left out is refused, and isn't taken to be 0" with
 
 test "without merchandise, the pool is the base prize" with scenarios {
   with_tool(() => {
-    run = run_edited(`"merchandise": { "sales": 48000012, "percent": 25 },`, "")
-    expect json.parse(run.stdout).at("settlement").at("pool").at("total").int() == 100_000_000
+    input = example().replace(`"merchandise": { "sales": 48000012, "percent": 25 },`, "")
+    expect printed_json(input).settlement.pool.total == 100_000_000
   })
 }
 
@@ -117,9 +107,8 @@ test "a place's percent that's larger than the one before it is refused" with sc
 
 test "places may have equal percents" with scenarios {
   with_tool(() => {
-    printed = json.parse(run_edited("50, 25, 15, 10", "40, 40, 20, 0").stdout)
-    prizes = printed.at("settlement").at("pool").at("place_prizes")
-    expect List.filled_by(4, i => prizes.item(i).int()) == [44_800_001, 44_800_001, 22_400_001, 0]
+    pool = printed_json(example().replace("50, 25, 15, 10", "40, 40, 20, 0")).settlement.pool
+    expect pool.place_prizes == [44_800_001, 44_800_001, 22_400_001, 0]
   })
 }
 
@@ -142,9 +131,9 @@ test "mistakes in the withholding tables are refused" with scenarios {
   })
 }
 
-// Settles a tournament whose only player has the whole prize as their share.
-fn run_with_threshold(tax_free_up_to: Str, base_prize: Int) -> CommandResult {
-  input = """
+// A tournament whose only player has the whole prize as their share.
+fn final_with_threshold(tax_free_up_to: Str, base_prize: Int) -> Text {
+  """
     \{ "name": "Final", "base_prize": {base_prize}, "place_percents": [100],
       "withholding": \{ "KR": \{ "tax_free_up_to": {tax_free_up_to}, "brackets": [
         \{ "income_percent": 10 }, \{ "over": 100000, "income_percent": 20 }
@@ -155,26 +144,23 @@ fn run_with_threshold(tax_free_up_to: Str, base_prize: Int) -> CommandResult {
         ] }
       ] }] }
     """
-  run_command("json -", input: input)
-}
-
-fn tax_and_payment(run: CommandResult) -> (Int?, Int?) {
-  printed = json.parse(run.stdout)
-  (printed.at("totals").at("income_tax").int(), printed.at("totals").at("to_members").int())
 }
 
 test "a threshold in the input spares a share, or leaves it to every bracket" with scenarios {
   with_tool(() => {
-    expect tax_and_payment(run_with_threshold("150000", 150_000)) == (0, 150_000)
-    expect tax_and_payment(run_with_threshold("150000", 150_010)) == (20_002, 130_008)
+    spared = printed_json(final_with_threshold("150000", 150_000)).totals
+    expect (spared.income_tax, spared.to_members) == (0, 150_000)
+    taxed = printed_json(final_with_threshold("150000", 150_010)).totals
+    expect (taxed.income_tax, taxed.to_members) == (20_002, 130_008)
   })
 }
 
 test "a threshold that isn't an amount in whole won is refused" with scenarios {
   path = `"withholding.*.tax_free_up_to, line 2"`
   with_tool(() => {
-    expect run_with_threshold("-1", 150_000) == table_refusal("KR", "{path}: can't be negative")
-    expect run_with_threshold("0.5", 150_000)
+    expect run_json(final_with_threshold("-1", 150_000))
+      == table_refusal("KR", "{path}: can't be negative")
+    expect run_json(final_with_threshold("0.5", 150_000))
       == table_refusal("KR", "{path}: must be a whole number")
   })
 }
@@ -203,11 +189,11 @@ test "a team with no members is refused, even if nothing is left for them" with 
     no_tigers = example_without_members("Tigers")
     whole_cut = no_tigers.replace(`"organization_percent": 20`, `"organization_percent": 100`)
     for input in [no_tigers, whole_cut] {
-      expect run_command("json -", input: input)
+      expect run_json(input)
         == refusal(`"standings[0].teams[0].members": needs at least one member`)
     }
 
-    expect run_command("json -", input: example_without_members("Magpies"))
+    expect run_json(example_without_members("Magpies"))
       == refusal(`"standings[2].teams[1].members": needs at least one member`)
   })
 }
@@ -216,8 +202,7 @@ test "a team whose members played no games is settled" with scenarios {
   with_tool(() => {
     var event = Tournament.from_json(example())
     for edit tiger in event.standings[0].teams[0].members { tiger.games = 0 }
-    printed = json.parse(run_command("json -", input: json.encode(event)).stdout)
-    expect printed.at("totals").at("unallocated").int() == 40_320_002
+    expect printed_json(json.encode(event)).totals.unallocated == 40_320_002
   })
 }
 
@@ -386,7 +371,7 @@ test "everyone can look up their own statement, which names nobody else" with sc
 test "a name can't add a line to a statement" with scenarios {
   with_tool(() => {
     input = example().replace("Minh", `Minh\n\u001b[2J`)
-    expect run_command("statements -", input: input).stdout.contains("Minh\u{fffd}\u{fffd}[2J")
+    expect run_statements(input).stdout.contains("Minh\u{fffd}\u{fffd}[2J")
   })
 }
 
@@ -435,7 +420,7 @@ test "summary prints the pool, and where it goes" with scenarios {
 test "summary shows what's retained after a forfeit, and for an empty place" with scenarios {
   with_tool(() => {
     input = example().replace(`"games": 5`, `"games": 0`).replace("15, 10", "15, 5, 5")
-    printed = run_command("summary -", input: input).stdout.words().list().join(" ")
+    printed = words(run_summary(input))
     expect printed.contains("3-4 Foxes 11,200,000 0 0 0 11,200,000 0")
     expect printed.ends_with("games pots 11,200,000 Retained: unawarded prizes 5,600,000")
   })
@@ -448,7 +433,7 @@ test "an invisible character doesn't get anyone paid twice, or hide a statement"
       == refusal("\u{feff}Cranes is listed twice in the standings")
 
     pasted = example().replace("Minh", `Minh\u200b`)
-    expect run_command("statement - Tigers Minh", input: pasted)
+    expect run_statement(pasted, "Tigers Minh")
       == CommandResult { stdout: minhs_statement.replace("Minh", "Minh\u{200b}") }
   })
 }
@@ -468,23 +453,6 @@ test "json escapes a line separator or a terminal's control code in a name" with
   })
 }
 
-const example_percents = `"place_percents": [50, 25, 15, 10]`
-
-// The example, with another base prize, and these fields in place of its percents.
-fn example_with(base_prize: Int, fields: [Str]) -> Text {
-  example().replace("100000000", "{base_prize}").replace(example_percents, fields.join(", "))
-}
-
-// Reads back the settlement that the command prints.
-fn settled(input: Str) -> payouts.Settlement {
-  json.parse(run_command("json -", input: input).stdout)
-    .at("settlement").decode<payouts.Settlement>()
-}
-
-fn team_prizes(settlement: payouts.Settlement) -> List<payouts.Won> {
-  settlement.placings.flat_map(placing => placing.teams.map(team => team.prize))
-}
-
 fn announced_in_won(base_prize: Int) -> Text {
   example_with(base_prize, [`"place_amounts": [200000000, 100000000, 50000000, 25000000]`])
     .replace(`"merchandise": { "sales": 48000012, "percent": 25 },`, "")
@@ -492,7 +460,7 @@ fn announced_in_won(base_prize: Int) -> Text {
 
 test "prizes that are announced in won are paid exactly" with scenarios {
   with_tool(() => {
-    expect team_prizes(settled(announced_in_won(375_000_000)))
+    expect team_prizes(printed_json(announced_in_won(375_000_000)).settlement)
       == [200_000_000, 100_000_000, 37_500_000, 37_500_000]
   })
 }
@@ -507,8 +475,8 @@ fn left_over(won: Str) -> CommandResult {
 
 test "a pool that's short, or has a rest and no percents, is refused by how much" with scenarios {
   with_tool(() => {
-    expect run_command("json -", input: announced_in_won(375_000_007)) == left_over("7")
-    expect run_command("json -", input: announced_in_won(374_999_700)) == short_by("300")
+    expect run_json(announced_in_won(375_000_007)) == left_over("7")
+    expect run_json(announced_in_won(374_999_700)) == short_by("300")
     expect run_edited("{example_percents},", "") == left_over("112,000,003")
   })
 }
@@ -525,7 +493,8 @@ test "percents that are empty or null are refused, even with nothing to split" w
 test "the percents split what a place's amount leaves" with scenarios {
   with_tool(() => {
     input = example_with(100_000_000, [`"place_amounts": [12000003]`, example_percents])
-    expect settled(input).pool.place_prizes == [62_000_003, 25_000_000, 15_000_000, 10_000_000]
+    expect printed_json(input).settlement.pool.place_prizes
+      == [62_000_003, 25_000_000, 15_000_000, 10_000_000]
   })
 }
 
@@ -545,18 +514,6 @@ test "place amounts that rise, or aren't whole won, are refused" with scenarios 
   })
 }
 
-fn award(name: Str, amount: Int, winners: [(Str, Str)]) -> Text {
-  listed =
-    winners.map(((team, person)) => json.object().put("team", team).put("name", person).finish())
-  "\{\"name\": {json.quote(name)}, \"amount\": {amount}, \"winners\": [{listed.join(", ")}]}"
-}
-
-fn awards_field(awards: [Text]) -> Text { "\"awards\": [{awards.join(", ")}]" }
-
-fn example_with_awards(base_prize: Int, awards: [Text]) -> Text {
-  example_with(base_prize, [example_percents, awards_field(awards)])
-}
-
 fn echo_as_mvp() -> Text {
   example_with(100_000_000, [
     `"place_amounts": [40000000, 25000000, 15000000, 10000000, 5000000]`,
@@ -567,7 +524,7 @@ fn echo_as_mvp() -> Text {
 
 test "amounts and awards come out of the pool before the percents split it" with scenarios {
   with_tool(() => {
-    settlement = settled(echo_as_mvp())
+    settlement = printed_json(echo_as_mvp()).settlement
     expect settlement.pool.place_prizes
       == [48_400_002, 28_600_001, 15_000_000, 10_000_000, 5_000_000]
     expect team_prizes(settlement) == [48_400_002, 28_600_001, 12_500_000, 12_500_000]
@@ -582,13 +539,9 @@ test "amounts and awards come out of the pool before the percents split it" with
 test "the arena retains an award that nobody won" with scenarios {
   with_tool(() => {
     input = example_with_awards(105_000_000, [award("MVP", 5_000_000, [])])
-    expect run_command("statements -", input: input) == run_command("statements final.json")
-    expect settled(input).unawarded == 5_000_000
+    expect run_statements(input) == run_command("statements final.json")
+    expect printed_json(input).settlement.unawarded == 5_000_000
   })
-}
-
-fn run_with_awards(awards: [Text]) -> CommandResult {
-  run_command("json -", input: example_with_awards(100_000_000, awards))
 }
 
 test "mistakes in the awards are refused" with scenarios {
@@ -620,7 +573,7 @@ test "a shortfall that's larger than any pool is reported exactly" with scenario
       awards_field([award("MVP", most, [("Tigers", "Echo")])]),
     ])
 
-    expect run_command("json -", input: input) == short_by("27,670,116,110,452,327,418")
+    expect run_json(input) == short_by("27,670,116,110,452,327,418")
   })
 }
 
@@ -648,9 +601,9 @@ const novas_statement_as_mvp = """
 test "an uncollected fine takes none of an award, and no other statement changes" with scenarios {
   with_tool(() => {
     without_award = run_command("statements final.json").stdout
-    expect run_command("statements -", input: nova_as_mvp())
+    expect run_statements(nova_as_mvp())
       == CommandResult { stdout: without_award.replace(novas_statement, novas_statement_as_mvp) }
-    expect settled(nova_as_mvp()).placings[2].teams[1].fine_uncollected == 1_000_000
+    expect printed_json(nova_as_mvp()).settlement.placings[2].teams[1].fine_uncollected == 1_000_000
   })
 }
 
@@ -682,14 +635,14 @@ const minhs_statement_with_awards = """
 test "a statement has the person's own part of each award that they won" with scenarios {
   with_tool(() => {
     input = all_stars_and_rookie()
-    expect run_command("statement - Tigers Minh", input: input)
+    expect run_statement(input, "Tigers Minh")
       == CommandResult { stdout: minhs_statement_with_awards }
 
     for (person, part, payment) in [
       ("Foxes Linh", "333,334", "6,380,002"),
       ("Tigers Park", "333,333", "4,654,513"),
     ] {
-      page = run_command("statement - {person}", input: input).stdout.words().list().join(" ")
+      page = words(run_statement(input, person))
       expect page.contains("Your award, All-Star {part} Your share before tax")
       expect page.ends_with("Your payment {payment}")
       expect not page.contains("Rookie") and not page.contains("Minh")
@@ -727,37 +680,20 @@ const summary_with_awards = """
 test "summary has a table of awards, which the teams' table leaves out" with scenarios {
   with_tool(() => {
     awards = [award("MVP", 5_000_000, [("magpies", " NOVA")]), award("Fan Vote", 700, [])]
-    expect run_command("summary -", input: example_with_awards(105_000_700, awards))
+    expect run_summary(example_with_awards(105_000_700, awards))
       == CommandResult { stdout: summary_with_awards }
   })
-}
-
-// The input, with a transfer fee in one residence's table.
-fn with_fee(input: Str, residence: Str, fee: Str) -> Text {
-  input.replace("\"{residence}\": \{", "\"{residence}\": \{ \"transfer_fee\": {fee},")
-}
-
-fn fees_and_payments(team: payouts.TeamPayout) -> List<(payouts.Won, payouts.Won)> {
-  team.statements.map(each => (each.transfer_fee, each.payment))
-}
-
-data Printed { totals: payouts.Totals }
-
-Printed is json.Json
-
-fn printed_totals(input: Str) -> payouts.Totals {
-  json.decode<Printed>(run_command("json -", input: input).stdout).totals
 }
 
 test "each person pays the fee of their own residence, and the arena retains it" with scenarios {
   with_tool(() => {
     input = with_fee(with_fee(example(), "US", "25000"), "VN", "18000")
-    placings = settled(input).placings
+    placings = printed_json(input).settlement.placings
     expect fees_and_payments(placings[0].teams[0])
       == [(0, 21_660_801), (25_000, 10_458_201), (18_000, 4_136_400), (0, 4_332_160)]
     expect fees_and_payments(placings[2].teams[0]) == [(25_000, 5_435_000), (18_000, 6_102_000)]
-    expect printed_totals(input) == payouts.Totals {
-      ..printed_totals(example()),
+    expect printed_json(input).totals == payouts.Totals {
+      ..printed_json(example()).totals,
       to_members: 69_047_083,
       transfer_fees: 86_000,
     }
@@ -772,10 +708,10 @@ test "someone who's on two teams pays a fee for each" with scenarios {
     event.standings[2].teams[0].members.push(park)
 
     input = json.encode(event)
-    placings = settled(input).placings
+    placings = printed_json(input).settlement.placings
     expect fees_and_payments(placings[0].teams[0])[3] == (25_000, 3_469_400)
     expect fees_and_payments(placings[2].teams[0])[2] == (25_000, 1_067_000)
-    expect printed_totals(input).transfer_fees == 100_000
+    expect printed_json(input).totals.transfer_fees == 100_000
   })
 }
 
@@ -783,7 +719,8 @@ test "json has the fees even when they're 0" with scenarios {
   with_tool(() => {
     printed = run_command("json final.json").stdout
     expect printed.count(`"transfer_fee": 0,`) == 10
-    expect json.parse(printed).at("totals").at("transfer_fees").int() == 0
+    expect printed.contains(`"transfer_fees": 0`)
+    expect printed_json(example()).totals.transfer_fees == 0
   })
 }
 
@@ -795,8 +732,7 @@ test "a fee that isn't an amount in whole won is refused" with scenarios {
       ("0.5", "must be a whole number"),
       ("9223372036854775808", "is out of range"),
     ] {
-      expect run_command("json -", input: with_fee(example(), "US", fee))
-        == table_refusal("US", "{path}: {reason}")
+      expect run_json(with_fee(example(), "US", fee)) == table_refusal("US", "{path}: {reason}")
     }
   })
 }
@@ -818,33 +754,26 @@ const echos_statement_with_fee = """
 
   """
 
-// A person's statement, with one space between its words.
-fn statement_words(input: Str, person: Str) -> Text {
-  run_command("statement - {person}", input: input).stdout.words().list().join(" ")
-}
-
 test "a fee has its own line, and no other residence's statement changes" with scenarios {
   with_tool(() => {
     input = with_fee(example(), "US", "25000")
-    expect run_command("statement - Tigers Echo", input: input)
-      == CommandResult { stdout: echos_statement_with_fee }
-    expect statement_words(input, "Foxes Bolt")
+    expect run_statement(input, "Tigers Echo") == CommandResult { stdout: echos_statement_with_fee }
+    expect words(run_statement(input, "Foxes Bolt"))
       .ends_with("Transfer fee -25,000 Your payment 5,435,000")
 
     var expected = run_command("statements final.json").stdout
     for person in ["Tigers Echo", "Foxes Bolt"] {
       without_fee = run_command("statement final.json {person}").stdout
-      expected =
-        expected.replace(without_fee, run_command("statement - {person}", input: input).stdout)
+      expected = expected.replace(without_fee, run_statement(input, person).stdout)
     }
 
-    expect run_command("statements -", input: input) == CommandResult { stdout: expected }
+    expect run_statements(input) == CommandResult { stdout: expected }
   })
 }
 
 test "summary ends with the fees, and leaves them out of what's paid" with scenarios {
   with_tool(() => {
-    expect run_command("summary -", input: with_fee(example(), "US", "25000")) == CommandResult {
+    expect run_summary(with_fee(example(), "US", "25000")) == CommandResult {
       stdout: summary.replace("69,133,083", "69,083,083")
         + "  Retained: transfer fees               50,000\n",
     }
@@ -858,7 +787,7 @@ test "a winner of two awards pays one fee" with scenarios {
       award("Rookie", 2_000_000, [("Tigers", "Minh")]),
     ])
 
-    expect statement_words(with_fee(input, "VN", "18000"), "Tigers Minh").ends_with(
+    expect words(run_statement(with_fee(input, "VN", "18000"), "Tigers Minh")).ends_with(
       "Your share before tax 7,480,000 Income tax withheld -896,000 Local tax withheld -89,600 "
         + "Transfer fee -18,000 Your payment 6,476,400"
     )
@@ -878,26 +807,18 @@ test "a fee of 0, or one that's for nobody's residence, changes no output" with 
 test "a statement shows only the part of a fee that was collected" with scenarios {
   with_tool(() => {
     input = with_fee(example(), "KR", "{Int.max_value()}")
-    expect statement_words(input, "Tigers Park").ends_with("Transfer fee -4,332,160 Your payment 0")
-    expect run_command("statement - Magpies Nova", input: input)
-      == CommandResult { stdout: novas_statement }
+    expect words(run_statement(input, "Tigers Park"))
+      .ends_with("Transfer fee -4,332,160 Your payment 0")
+    expect run_statement(input, "Magpies Nova") == CommandResult { stdout: novas_statement }
   })
 }
 
-// Echo takes the first name, and a copy of Echo's row is added to the Tigers with the second.
-fn example_with_pair(first: Str, second: Str) -> Text {
-  var event = Tournament.from_json(example())
-  members = event.standings[0].teams[0].members
-  event.standings[0].teams[0].members = members + [payouts.Member { ..members[1], name: "Twin" }]
-  json.encode(event).replace(`"Echo"`, json.quote(first)).replace(`"Twin"`, json.quote(second))
-}
-
 fn run_with_pair(first: Str, second: Str) -> CommandResult {
-  run_command("json -", input: example_with_pair(first, second))
+  run_json(example_with_pair(first, second))
 }
 
 fn payments_to_pair(first: Str, second: Str) -> (payouts.Won, payouts.Won) {
-  tigers = settled(example_with_pair(first, second)).placings[0].teams[0]
+  tigers = printed_json(example_with_pair(first, second)).settlement.placings[0].teams[0]
   (tigers.statements[1].payment, tigers.statements[4].payment)
 }
 
@@ -908,7 +829,7 @@ test "a Turkish name that's listed again in another case is refused" with scenar
     }
 
     input = example().replace("Cranes", "Işık").replace("Foxes", "IŞIK")
-    expect run_command("json -", input: input) == refusal("IŞIK is listed twice in the standings")
+    expect run_json(input) == refusal("IŞIK is listed twice in the standings")
   })
 }
 
@@ -923,7 +844,7 @@ test "names that differ in any other accent are both paid" with scenarios {
 test "an award and a search find a Turkish name by its capitals" with scenarios {
   with_tool(() => {
     input = example_with_awards(105_000_000, [award("MVP", 5_000_000, [("Tigers", "YILMAZ")])])
-    page = statement_words(input.replace("Echo", "Yılmaz"), "Tigers YILMAZ")
+    page = words(run_statement(input.replace("Echo", "Yılmaz"), "Tigers YILMAZ"))
     expect page.starts_with("Seoul Winter Final: statement for Yılmaz, in won")
     expect page.contains("Your share before tax 18,440,001")
     expect page.ends_with("Your payment 14,383,201")
@@ -986,14 +907,14 @@ test "a team's statements say so if the arena retains its games pot" with scenar
     input = example()
       .replace(`"games": 5`, `"games": 0`)
       .replace(`"Bolt",`, `"Bolt", "contract": { "fixed_percent": 10 },`)
-    expect run_command("statement - Foxes Bolt", input: input)
+    expect run_statement(input, "Foxes Bolt")
       == CommandResult { stdout: bolts_statement_without_games }
-    expect run_command("statement - Foxes Linh", input: input).stdout.lines()[2]
+    expect run_statement(input, "Foxes Linh").stdout.lines()[2]
       == bolts_statement_without_games.lines()[2]
-    expect statement_words(input, "Foxes Linh").ends_with("Your payment 0")
+    expect words(run_statement(input, "Foxes Linh")).ends_with("Your payment 0")
 
     // The Magpies played no games either, but their fine leaves no pot.
-    expect run_command("statements -", input: input).stdout.count("No games count") == 2
+    expect run_statements(input).stdout.count("No games count") == 2
   })
 }
 
@@ -1010,7 +931,7 @@ test "a refusal for a mistake in a table names its residence" with scenarios {
       "VN",
       `"withholding.*": line 9: transfer_fees isn't allowed here. Did you mean transfer_fee?`,
     )
-    expect run_command("json -", input: with_fee(example(), "US", "25,000"))
+    expect run_json(with_fee(example(), "US", "25,000"))
       == table_refusal("US", "must be JSON, but has a syntax error at line 8, column 32")
   })
 }
@@ -1027,7 +948,7 @@ test "no name or residence can add a line to a refusal, or control the terminal"
       example_with_pair(text, text),
       example_with_awards(100_000_000, [award(text, 1, [(text, text)])]),
     ] {
-      run = run_command("json -", input: input)
+      run = run_json(input)
       expect run.exit_code == 1
 
       // A tab is only a gap, and is printed as it is.
