@@ -1,17 +1,20 @@
-// These tests run the real main on a simulated machine.
+// The command line, the exit codes and lost output. The command's other tests are in command/, with
+// a file for each subject. They all run the real main.
 import json
 import server/scenarios { CommandResult, run_command, start_command }
+import ./samples { fees_and_payments, team_prizes }
 import ./command/inputs {
   award, awards_field, example, example_percents, example_with, example_with_awards,
   example_with_pair, with_fee,
 }
 import ./command/runs {
-  printed_json, refusal, run_edited, run_json, run_statement, run_statements, run_summary,
-  run_with_awards, table_refusal, words,
+  printed_json, refusal, run_edited, run_json, run_statement, run_statements, run_with_awards,
+  table_refusal, words,
 }
-import ./samples { fees_and_payments, team_prizes }
+import ./command/statements { minhs_statement }
 
-fn with_tool(scene: fn()) {
+// Runs a test on a simulated machine that has the command, and the example as final.json.
+pub fn with_tool(scene: fn()) {
   scenarios.run(main, autostart: false, files: [("final.json", example())], scene)
 }
 
@@ -263,111 +266,6 @@ test "any help that nobody reads is reported as lost, and exits with 3" with sce
   })
 }
 
-// Minh's 4 games count as 2 of the team's 18, and the first 3,000,000 won aren't taxed.
-const minhs_statement = """
-  Seoul Winter Final: statement for Minh, in won
-  Tigers (place 1), substitute, tax residence VN
-    Team prize                      56,000,002
-    Team fine                                0
-    Organization's cut             -11,200,000
-    For players and coaches         44,800,002
-    Your fixed share, 0%                     0
-    Your share for 4 games at 50%    4,480,000
-    Your share before tax            4,480,000
-    Income tax withheld               -296,000
-    Local tax withheld                 -29,600
-    Your payment                     4,154,400
-
-  """
-
-const dawns_statement = """
-  Seoul Winter Final: statement for Dawn, in won
-  Cranes (place 2), player, tax residence KR
-    Team prize                       28,000,001
-    Team fine                        -3,000,000
-    Organization's cut               -7,500,000
-    For players and coaches          17,500,001
-    Your fixed share, 12.5%           2,187,500
-    Your share for 10 games at 100%   7,656,251
-    Your share before tax             9,843,751
-    Income tax withheld                -295,310
-    Local tax withheld                  -29,530
-    Your payment                      9,518,911
-
-  """
-
-test "statement prints one person's statement" with scenarios {
-  with_tool(() => {
-    expect run_command("statement final.json Tigers Minh")
-      == CommandResult { stdout: minhs_statement }
-    expect run_command("statement final.json cranes DAWN")
-      == CommandResult { stdout: dawns_statement }
-    expect run_command("statement final.json Cranes Minh")
-      == refusal("there's nobody named Minh in a team named Cranes")
-    expect run_command("statement final.json Owls Minh")
-      == refusal("there's nobody named Minh in a team named Owls")
-  })
-}
-
-// Magpies were fined 15,000,000 won, which is more than their prize.
-const novas_statement = """
-  Seoul Winter Final: statement for Nova, in won
-  Magpies (tied for places 3-4), player, tax residence KR
-    Team prize                       14,000,000
-    Team fine                       -14,000,000
-    Organization's cut                        0
-    For players and coaches                   0
-    Your fixed share, 0%                      0
-    Your share for 5 games at 100%            0
-    Your share before tax                     0
-    Income tax withheld                       0
-    Local tax withheld                        0
-    Your payment                              0
-
-  """
-
-test "a statement shows only the part of a fine that was collected" with scenarios {
-  with_tool(() => {
-    expect run_command("statement final.json Magpies Nova")
-      == CommandResult { stdout: novas_statement }
-  })
-}
-
-test "statements prints one for everyone, even those who are paid nothing" with scenarios {
-  with_tool(() => {
-    printed = run_command("statements final.json").stdout
-    expect printed.count("Your payment") == 10
-    expect printed.contains("\n\n{minhs_statement}\n")
-    expect printed.contains("for Sage, in won\nMagpies (tied for places 3-4), player")
-  })
-}
-
-test "everyone can look up their own statement, which names nobody else" with scenarios {
-  people = [
-    ("Tigers", "하늘"),
-    ("Tigers", "Echo"),
-    ("Tigers", "Minh"),
-    ("Tigers", "Park"),
-    ("Cranes", "Dawn"),
-    ("Cranes", "Frost"),
-    ("Foxes", "Bolt"),
-    ("Foxes", "Linh"),
-    ("Magpies", "Nova"),
-    ("Magpies", "Sage"),
-  ]
-
-  with_tool(() => {
-    var pages = List<Text>()
-    for (team, name) in people {
-      page = run_command("statement final.json {team} {name}").stdout
-      for (_, other) in people { expect page.contains(other) == (other == name) }
-      pages.push(page)
-    }
-
-    expect run_command("statements final.json") == CommandResult { stdout: pages.join("\n") }
-  })
-}
-
 test "a name can't add a line to a statement" with scenarios {
   with_tool(() => {
     input = example().replace("Minh", `Minh\n\u001b[2J`)
@@ -385,44 +283,6 @@ test "no text in the input can add a line to any output, or control the terminal
         expect (printed.count("\n"), printed.count("\u{1b}")) == (line_count, 0)
       }
     }
-  })
-}
-
-const summary = """
-  Seoul Winter Final: prize payouts, in won
-    Base prize        100,000,000
-    From merchandise   12,000,003
-    Pool              112,000,003
-
-  Place  Team          Prize        Fine  Organization     Members  Unallocated  Uncollected fine
-  1      Tigers   56,000,002           0    11,200,000  44,800,002            0                 0
-  2      Cranes   28,000,001   3,000,000     7,500,000  17,500,001            0                 0
-  3-4    Foxes    14,000,000           0             0  14,000,000            0                 0
-  3-4    Magpies  14,000,000  14,000,000             0           0            0         1,000,000
-
-  Where the pool goes
-    Paid to players and coaches       69,133,083
-    Paid to organizations             18,700,000
-    Withheld: income tax               6,515,390
-    Withheld: local tax                  651,530
-    Retained: fines                   17,000,000
-    Retained: unallocated games pots           0
-    Retained: unawarded prizes                 0
-
-  """
-
-test "summary prints the pool, and where it goes" with scenarios {
-  with_tool(() => {
-    expect run_command("summary final.json") == CommandResult { stdout: summary }
-  })
-}
-
-test "summary shows what's retained after a forfeit, and for an empty place" with scenarios {
-  with_tool(() => {
-    input = example().replace(`"games": 5`, `"games": 0`).replace("15, 10", "15, 5, 5")
-    printed = words(run_summary(input))
-    expect printed.contains("3-4 Foxes 11,200,000 0 0 0 11,200,000 0")
-    expect printed.ends_with("games pots 11,200,000 Retained: unawarded prizes 5,600,000")
   })
 }
 
@@ -577,114 +437,6 @@ test "a shortfall that's larger than any pool is reported exactly" with scenario
   })
 }
 
-fn nova_as_mvp() -> Text {
-  example_with_awards(105_000_000, [award("MVP", 5_000_000, [("magpies", " NOVA")])])
-}
-
-const novas_statement_as_mvp = """
-  Seoul Winter Final: statement for Nova, in won
-  Magpies (tied for places 3-4), player, tax residence KR
-    Team prize                       14,000,000
-    Team fine                       -14,000,000
-    Organization's cut                        0
-    For players and coaches                   0
-    Your fixed share, 0%                      0
-    Your share for 5 games at 100%            0
-    Your award, MVP                   5,000,000
-    Your share before tax             5,000,000
-    Income tax withheld                -150,000
-    Local tax withheld                  -15,000
-    Your payment                      4,835,000
-
-  """
-
-test "an uncollected fine takes none of an award, and no other statement changes" with scenarios {
-  with_tool(() => {
-    without_award = run_command("statements final.json").stdout
-    expect run_statements(nova_as_mvp())
-      == CommandResult { stdout: without_award.replace(novas_statement, novas_statement_as_mvp) }
-    expect printed_json(nova_as_mvp()).settlement.placings[2].teams[1].fine_uncollected == 1_000_000
-  })
-}
-
-fn all_stars_and_rookie() -> Text {
-  example_with_awards(103_000_000, [
-    award("All-Star", 1_000_000, [("Foxes", "Linh"), ("Tigers", "Minh"), ("Tigers", "Park")]),
-    award("Rookie", 2_000_000, [("Tigers", "Minh")]),
-  ])
-}
-
-const minhs_statement_with_awards = """
-  Seoul Winter Final: statement for Minh, in won
-  Tigers (place 1), substitute, tax residence VN
-    Team prize                      56,000,002
-    Team fine                                0
-    Organization's cut             -11,200,000
-    For players and coaches         44,800,002
-    Your fixed share, 0%                     0
-    Your share for 4 games at 50%    4,480,000
-    Your award, All-Star               333,333
-    Your award, Rookie               2,000,000
-    Your share before tax            6,813,333
-    Income tax withheld               -762,666
-    Local tax withheld                 -76,266
-    Your payment                     5,974,401
-
-  """
-
-test "a statement has the person's own part of each award that they won" with scenarios {
-  with_tool(() => {
-    input = all_stars_and_rookie()
-    expect run_statement(input, "Tigers Minh")
-      == CommandResult { stdout: minhs_statement_with_awards }
-
-    for (person, part, payment) in [
-      ("Foxes Linh", "333,334", "6,380,002"),
-      ("Tigers Park", "333,333", "4,654,513"),
-    ] {
-      page = words(run_statement(input, person))
-      expect page.contains("Your award, All-Star {part} Your share before tax")
-      expect page.ends_with("Your payment {payment}")
-      expect not page.contains("Rookie") and not page.contains("Minh")
-    }
-  })
-}
-
-const summary_with_awards = """
-  Seoul Winter Final: prize payouts, in won
-    Base prize        105,000,700
-    From merchandise   12,000,003
-    Pool              117,000,703
-
-  Place  Team          Prize        Fine  Organization     Members  Unallocated  Uncollected fine
-  1      Tigers   56,000,002           0    11,200,000  44,800,002            0                 0
-  2      Cranes   28,000,001   3,000,000     7,500,000  17,500,001            0                 0
-  3-4    Foxes    14,000,000           0             0  14,000,000            0                 0
-  3-4    Magpies  14,000,000  14,000,000             0           0            0         1,000,000
-
-  Award     Team     Winner          Amount
-  MVP       Magpies  Nova         5,000,000
-  Fan Vote           not awarded        700
-
-  Where the pool goes
-    Paid to players and coaches       73,968,083
-    Paid to organizations             18,700,000
-    Withheld: income tax               6,665,390
-    Withheld: local tax                  666,530
-    Retained: fines                   17,000,000
-    Retained: unallocated games pots           0
-    Retained: unawarded prizes               700
-
-  """
-
-test "summary has a table of awards, which the teams' table leaves out" with scenarios {
-  with_tool(() => {
-    awards = [award("MVP", 5_000_000, [("magpies", " NOVA")]), award("Fan Vote", 700, [])]
-    expect run_summary(example_with_awards(105_000_700, awards))
-      == CommandResult { stdout: summary_with_awards }
-  })
-}
-
 test "each person pays the fee of their own residence, and the arena retains it" with scenarios {
   with_tool(() => {
     input = with_fee(with_fee(example(), "US", "25000"), "VN", "18000")
@@ -737,49 +489,6 @@ test "a fee that isn't an amount in whole won is refused" with scenarios {
   })
 }
 
-const echos_statement_with_fee = """
-  Seoul Winter Final: statement for Echo, in won
-  Tigers (place 1), player, tax residence US
-    Team prize                       56,000,002
-    Team fine                                 0
-    Organization's cut              -11,200,000
-    For players and coaches          44,800,002
-    Your fixed share, 0%                      0
-    Your share for 6 games at 100%   13,440,001
-    Your share before tax            13,440,001
-    Income tax withheld              -2,688,000
-    Local tax withheld                 -268,800
-    Transfer fee                        -25,000
-    Your payment                     10,458,201
-
-  """
-
-test "a fee has its own line, and no other residence's statement changes" with scenarios {
-  with_tool(() => {
-    input = with_fee(example(), "US", "25000")
-    expect run_statement(input, "Tigers Echo") == CommandResult { stdout: echos_statement_with_fee }
-    expect words(run_statement(input, "Foxes Bolt"))
-      .ends_with("Transfer fee -25,000 Your payment 5,435,000")
-
-    var expected = run_command("statements final.json").stdout
-    for person in ["Tigers Echo", "Foxes Bolt"] {
-      without_fee = run_command("statement final.json {person}").stdout
-      expected = expected.replace(without_fee, run_statement(input, person).stdout)
-    }
-
-    expect run_statements(input) == CommandResult { stdout: expected }
-  })
-}
-
-test "summary ends with the fees, and leaves them out of what's paid" with scenarios {
-  with_tool(() => {
-    expect run_summary(with_fee(example(), "US", "25000")) == CommandResult {
-      stdout: summary.replace("69,133,083", "69,083,083")
-        + "  Retained: transfer fees               50,000\n",
-    }
-  })
-}
-
 test "a winner of two awards pays one fee" with scenarios {
   with_tool(() => {
     input = example_with_awards(103_000_000, [
@@ -801,15 +510,6 @@ test "a fee of 0, or one that's for nobody's residence, changes no output" with 
     for command in ["summary", "statements", "json"] {
       expect run_command("{command} -", input: input) == run_command("{command} final.json")
     }
-  })
-}
-
-test "a statement shows only the part of a fee that was collected" with scenarios {
-  with_tool(() => {
-    input = with_fee(example(), "KR", "{Int.max_value()}")
-    expect words(run_statement(input, "Tigers Park"))
-      .ends_with("Transfer fee -4,332,160 Your payment 0")
-    expect run_statement(input, "Magpies Nova") == CommandResult { stdout: novas_statement }
   })
 }
 
@@ -882,39 +582,6 @@ test "a tab in a name counts as a space" with scenarios {
   with_tool(() => {
     expect run_with_pair("Kim\tMin", "Kim Min") == refusal("Kim Min is listed twice in Tigers")
     expect payments_to_pair("Kim\tMin", "KimMin") == (7_862_401, 7_862_400)
-  })
-}
-
-const bolts_statement_without_games = """
-  Seoul Winter Final: statement for Bolt, in won
-  Foxes (tied for places 3-4), player, tax residence US
-  No games count on this team, so the arena retains its games pot of 12,600,000.
-    Team prize                      14,000,000
-    Team fine                                0
-    Organization's cut                       0
-    For players and coaches         14,000,000
-    Your fixed share, 10%            1,400,000
-    Your share for 0 games at 100%           0
-    Your share before tax            1,400,000
-    Income tax withheld               -280,000
-    Local tax withheld                 -28,000
-    Your payment                     1,092,000
-
-  """
-
-test "a team's statements say so if the arena retains its games pot" with scenarios {
-  with_tool(() => {
-    input = example()
-      .replace(`"games": 5`, `"games": 0`)
-      .replace(`"Bolt",`, `"Bolt", "contract": { "fixed_percent": 10 },`)
-    expect run_statement(input, "Foxes Bolt")
-      == CommandResult { stdout: bolts_statement_without_games }
-    expect run_statement(input, "Foxes Linh").stdout.lines()[2]
-      == bolts_statement_without_games.lines()[2]
-    expect words(run_statement(input, "Foxes Linh")).ends_with("Your payment 0")
-
-    // The Magpies played no games either, but their fine leaves no pot.
-    expect run_statements(input).stdout.count("No games count") == 2
   })
 }
 
