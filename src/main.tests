@@ -2,11 +2,8 @@
 // a file for each subject. They all run the real main.
 import json
 import server/scenarios { CommandResult, run_command, start_command }
-import ./samples { fees_and_payments, team_prizes }
-import ./command/inputs {
-  award, awards_field, example, example_percents, example_with, example_with_awards,
-  example_with_pair, with_fee,
-}
+import ./samples { fees_and_payments }
+import ./command/inputs { award, example, example_with_awards, example_with_pair, with_fee }
 import ./command/runs {
   printed_json, refusal, run_edited, run_json, run_statement, run_statements, run_with_awards,
   table_refusal, words,
@@ -64,13 +61,6 @@ test "a required field that's left out is refused, and isn't taken to be 0" with
   })
 }
 
-test "without merchandise, the pool is the base prize" with scenarios {
-  with_tool(() => {
-    input = example().replace(`"merchandise": { "sales": 48000012, "percent": 25 },`, "")
-    expect printed_json(input).settlement.pool.total == 100_000_000
-  })
-}
-
 test "impossible amounts and percents are refused" with scenarios {
   with_tool(() => {
     expect run_edited("15000000", "-1")
@@ -91,27 +81,6 @@ test "impossible amounts and percents are refused" with scenarios {
 
     expect run_edited(`"game_percent": 50`, `"fixed_percent": 91`)
       == refusal(`"standings[0].teams[0].members": the fixed percents add up to more than 100`)
-  })
-}
-
-test "a place's percent that's larger than the one before it is refused" with scenarios {
-  with_tool(() => {
-    for percents in [
-      "25, 50, 15, 10",
-      "50, 0, 50",
-      "50, 24.999999, 25.000001",
-      "50, 25, 15, 4, 6",
-    ] {
-      expect run_edited("50, 25, 15, 10", percents)
-        == refusal(`"place_percents": a percent can't be larger than the one before it`)
-    }
-  })
-}
-
-test "places may have equal percents" with scenarios {
-  with_tool(() => {
-    pool = printed_json(example().replace("50, 25, 15, 10", "40, 40, 20, 0")).settlement.pool
-    expect pool.place_prizes == [44_800_001, 44_800_001, 22_400_001, 0]
   })
 }
 
@@ -165,47 +134,6 @@ test "a threshold that isn't an amount in whole won is refused" with scenarios {
       == table_refusal("KR", "{path}: can't be negative")
     expect run_json(final_with_threshold("0.5", 150_000))
       == table_refusal("KR", "{path}: must be a whole number")
-  })
-}
-
-test "mistakes in the standings are refused" with scenarios {
-  with_tool(() => {
-    expect run_edited(`"place": 3`, `"place": 4`)
-      == refusal("the standings have place 4 where place 3 comes next")
-    expect run_edited(`"place": 3`, `"place": 3, "teams": [] }, { "place": 3`)
-      == refusal(`"standings[2].teams": needs at least one team`)
-    expect run_edited("Foxes", "Cranes") == refusal("Cranes is listed twice in the standings")
-    expect run_edited("Frost", "Dawn") == refusal("Dawn is listed twice in Cranes")
-  })
-}
-
-// The example, with an empty list for one team's members.
-fn example_without_members(team: Str) -> Text {
-  text = example()
-  (_, some(from_team)) = text.cut_text(team) else panic("the team is in the example")
-  (_, some(from_members)) = from_team.cut('[') else panic("the team has members")
-  text.replace(from_members.cut(']').0, "")
-}
-
-test "a team with no members is refused, even if nothing is left for them" with scenarios {
-  with_tool(() => {
-    no_tigers = example_without_members("Tigers")
-    whole_cut = no_tigers.replace(`"organization_percent": 20`, `"organization_percent": 100`)
-    for input in [no_tigers, whole_cut] {
-      expect run_json(input)
-        == refusal(`"standings[0].teams[0].members": needs at least one member`)
-    }
-
-    expect run_json(example_without_members("Magpies"))
-      == refusal(`"standings[2].teams[1].members": needs at least one member`)
-  })
-}
-
-test "a team whose members played no games is settled" with scenarios {
-  with_tool(() => {
-    var event = Tournament.from_json(example())
-    for edit tiger in event.standings[0].teams[0].members { tiger.games = 0 }
-    expect printed_json(json.encode(event)).totals.unallocated == 40_320_002
   })
 }
 
@@ -310,130 +238,6 @@ test "json escapes a line separator or a terminal's control code in a name" with
   with_tool(() => {
     name = `Minh\u2028\u009b2J`
     expect run_edited("Minh", name).stdout.contains(name)
-  })
-}
-
-fn announced_in_won(base_prize: Int) -> Text {
-  example_with(base_prize, [`"place_amounts": [200000000, 100000000, 50000000, 25000000]`])
-    .replace(`"merchandise": { "sales": 48000012, "percent": 25 },`, "")
-}
-
-test "prizes that are announced in won are paid exactly" with scenarios {
-  with_tool(() => {
-    expect team_prizes(printed_json(announced_in_won(375_000_000)).settlement)
-      == [200_000_000, 100_000_000, 37_500_000, 37_500_000]
-  })
-}
-
-fn short_by(won: Str) -> CommandResult {
-  refusal("the pool is {won} won short of the place amounts and awards")
-}
-
-fn left_over(won: Str) -> CommandResult {
-  refusal("the pool has {won} won left over, and no place_percents to split it")
-}
-
-test "a pool that's short, or has a rest and no percents, is refused by how much" with scenarios {
-  with_tool(() => {
-    expect run_json(announced_in_won(375_000_007)) == left_over("7")
-    expect run_json(announced_in_won(374_999_700)) == short_by("300")
-    expect run_edited("{example_percents},", "") == left_over("112,000,003")
-  })
-}
-
-test "percents that are empty or null are refused, even with nothing to split" with scenarios {
-  with_tool(() => {
-    whole_pool = `"place_amounts": [112000003], "place_percents": `
-    expect run_edited(example_percents, whole_pool + "[]")
-      == refusal(`"place_percents": must add up to 100`)
-    expect run_edited(example_percents, whole_pool + "null") == refusal(`"place_percents": is null`)
-  })
-}
-
-test "the percents split what a place's amount leaves" with scenarios {
-  with_tool(() => {
-    input = example_with(100_000_000, [`"place_amounts": [12000003]`, example_percents])
-    expect printed_json(input).settlement.pool.place_prizes
-      == [62_000_003, 25_000_000, 15_000_000, 10_000_000]
-  })
-}
-
-test "place amounts that rise, or aren't whole won, are refused" with scenarios {
-  mistakes = [
-    ("[10000000, 20000000]", `"place_amounts": an amount can't be larger than the one before it`),
-    ("[5, 5, 0, 1]", `"place_amounts": an amount can't be larger than the one before it`),
-    ("[5, -1]", `"place_amounts[1]": can't be negative`),
-    ("[0.5]", `"place_amounts[0]": must be a whole number`),
-  ]
-
-  with_tool(() => {
-    for (amounts, message) in mistakes {
-      expect run_edited(example_percents, "{example_percents}, \"place_amounts\": {amounts}")
-        == refusal(message)
-    }
-  })
-}
-
-fn echo_as_mvp() -> Text {
-  example_with(100_000_000, [
-    `"place_amounts": [40000000, 25000000, 15000000, 10000000, 5000000]`,
-    `"place_percents": [70, 30]`,
-    awards_field([award("MVP", 5_000_000, [("Tigers", "Echo")])]),
-  ])
-}
-
-test "amounts and awards come out of the pool before the percents split it" with scenarios {
-  with_tool(() => {
-    settlement = printed_json(echo_as_mvp()).settlement
-    expect settlement.pool.place_prizes
-      == [48_400_002, 28_600_001, 15_000_000, 10_000_000, 5_000_000]
-    expect team_prizes(settlement) == [48_400_002, 28_600_001, 12_500_000, 12_500_000]
-    expect settlement.unawarded == 5_000_000
-
-    echo = settlement.placings[0].teams[0].statements[1]
-    expect echo.share == payouts.Share { fixed: 0, for_games: 11_616_001, awards: 5_000_000 }
-    expect (echo.tax.income, echo.tax.local, echo.payment) == (3_323_200, 332_320, 12_960_481)
-  })
-}
-
-test "the arena retains an award that nobody won" with scenarios {
-  with_tool(() => {
-    input = example_with_awards(105_000_000, [award("MVP", 5_000_000, [])])
-    expect run_statements(input) == run_command("statements final.json")
-    expect printed_json(input).settlement.unawarded == 5_000_000
-  })
-}
-
-test "mistakes in the awards are refused" with scenarios {
-  with_tool(() => {
-    expect run_with_awards([award("MVP", 1, [("Cranes", "Echo")])])
-      == refusal("there's nobody named Echo in a team named Cranes to win the award MVP")
-    expect run_with_awards([award("MVP", 1, [("Tigers", "Echo"), ("Tigers", "echo")])])
-      == refusal("echo of Tigers is listed twice in the award MVP")
-    expect run_with_awards([award("MVP", 1, []), award("mvp", 1, [])])
-      == refusal("mvp is listed twice in the awards")
-    expect run_with_awards([award(" ", 1, [])]) == refusal(`"awards[0].name": can't be blank`)
-    expect run_with_awards([`{ "name": "MVP", "amount": 1 }`])
-      == refusal(`"awards[0].winners": is needed`)
-    expect run_with_awards([`{ "name": "MVP", "winners": [] }`])
-      == refusal(`"awards[0].amount": is needed`)
-    expect run_with_awards([award("MVP", -1, [])])
-      == refusal(`"awards[0].amount": can't be negative`)
-    expect run_with_awards([`{ "name": "MVP", "amount": 0.5, "winners": [] }`])
-      == refusal(`"awards[0].amount": must be a whole number`)
-  })
-}
-
-test "a shortfall that's larger than any pool is reported exactly" with scenarios {
-  with_tool(() => {
-    most = Int.max_value()
-    input = example_with(100_000_000, [
-      example_percents,
-      "\"place_amounts\": [{most}, {most}]",
-      awards_field([award("MVP", most, [("Tigers", "Echo")])]),
-    ])
-
-    expect run_json(input) == short_by("27,670,116,110,452,327,418")
   })
 }
 
