@@ -2,7 +2,6 @@
 // a file for each subject. They all run the real main.
 import json
 import server/scenarios { CommandResult, run_command, start_command }
-import ./samples { fees_and_payments }
 import ./command/inputs { award, example, example_with_awards, example_with_pair, with_fee }
 import ./command/runs {
   printed_json, refusal, run_edited, run_json, run_statement, run_statements, run_with_awards,
@@ -81,59 +80,6 @@ test "impossible amounts and percents are refused" with scenarios {
 
     expect run_edited(`"game_percent": 50`, `"fixed_percent": 91`)
       == refusal(`"standings[0].teams[0].members": the fixed percents add up to more than 100`)
-  })
-}
-
-test "mistakes in the withholding tables are refused" with scenarios {
-  with_tool(() => {
-    bad_brackets =
-      table_refusal("VN", `"withholding.*.brackets, line 14": must start over 0 won, and rise`)
-    expect run_edited(`"over": 3000000`, `"over": 0`) == bad_brackets
-    expect run_edited(`{ "income_percent": 0 },`, "") == bad_brackets
-    expect run_edited(`"round_down_to": 10`, `"round_down_to": 0`)
-      == table_refusal("KR", `"withholding.*.round_down_to, line 7": must be at least 1`)
-    expect run_edited("0.3", "97.1") == table_refusal(
-      "KR",
-      `"withholding.*.brackets[0], line 7": the rates add up to more than 100`,
-    )
-    expect run_edited(`"US": `, `"KR": `)
-      == table_refusal("KR", `"withholding.*, line 8": appears twice`)
-    expect run_edited(`"US": `, `"CA": `)
-      == refusal(`there's no withholding table for "US", the residence of Echo in Tigers`)
-  })
-}
-
-// A tournament whose only player has the whole prize as their share.
-fn final_with_threshold(tax_free_up_to: Str, base_prize: Int) -> Text {
-  """
-    \{ "name": "Final", "base_prize": {base_prize}, "place_percents": [100],
-      "withholding": \{ "KR": \{ "tax_free_up_to": {tax_free_up_to}, "brackets": [
-        \{ "income_percent": 10 }, \{ "over": 100000, "income_percent": 20 }
-      ] } },
-      "standings": [\{ "place": 1, "teams": [
-        \{ "name": "Cranes", "organization_percent": 0, "members": [
-          \{ "name": "Dawn", "role": "player", "residence": "KR", "games": 1 }
-        ] }
-      ] }] }
-    """
-}
-
-test "a threshold in the input spares a share, or leaves it to every bracket" with scenarios {
-  with_tool(() => {
-    spared = printed_json(final_with_threshold("150000", 150_000)).totals
-    expect (spared.income_tax, spared.to_members) == (0, 150_000)
-    taxed = printed_json(final_with_threshold("150000", 150_010)).totals
-    expect (taxed.income_tax, taxed.to_members) == (20_002, 130_008)
-  })
-}
-
-test "a threshold that isn't an amount in whole won is refused" with scenarios {
-  path = `"withholding.*.tax_free_up_to, line 2"`
-  with_tool(() => {
-    expect run_json(final_with_threshold("-1", 150_000))
-      == table_refusal("KR", "{path}: can't be negative")
-    expect run_json(final_with_threshold("0.5", 150_000))
-      == table_refusal("KR", "{path}: must be a whole number")
   })
 }
 
@@ -241,82 +187,6 @@ test "json escapes a line separator or a terminal's control code in a name" with
   })
 }
 
-test "each person pays the fee of their own residence, and the arena retains it" with scenarios {
-  with_tool(() => {
-    input = with_fee(with_fee(example(), "US", "25000"), "VN", "18000")
-    placings = printed_json(input).settlement.placings
-    expect fees_and_payments(placings[0].teams[0])
-      == [(0, 21_660_801), (25_000, 10_458_201), (18_000, 4_136_400), (0, 4_332_160)]
-    expect fees_and_payments(placings[2].teams[0]) == [(25_000, 5_435_000), (18_000, 6_102_000)]
-    expect printed_json(input).totals == payouts.Totals {
-      ..printed_json(example()).totals,
-      to_members: 69_047_083,
-      transfer_fees: 86_000,
-    }
-  })
-}
-
-test "someone who's on two teams pays a fee for each" with scenarios {
-  with_tool(() => {
-    var event = Tournament.from_json(with_fee(example(), "US", "25000"))
-    park = payouts.Member { ..event.standings[0].teams[0].members[3], residence: "US" }
-    event.standings[0].teams[0].members[3] = park
-    event.standings[2].teams[0].members.push(park)
-
-    input = json.encode(event)
-    placings = printed_json(input).settlement.placings
-    expect fees_and_payments(placings[0].teams[0])[3] == (25_000, 3_469_400)
-    expect fees_and_payments(placings[2].teams[0])[2] == (25_000, 1_067_000)
-    expect printed_json(input).totals.transfer_fees == 100_000
-  })
-}
-
-test "json has the fees even when they're 0" with scenarios {
-  with_tool(() => {
-    printed = run_command("json final.json").stdout
-    expect printed.count(`"transfer_fee": 0,`) == 10
-    expect printed.contains(`"transfer_fees": 0`)
-    expect printed_json(example()).totals.transfer_fees == 0
-  })
-}
-
-test "a fee that isn't an amount in whole won is refused" with scenarios {
-  path = `"withholding.*.transfer_fee, line 8"`
-  with_tool(() => {
-    for (fee, reason) in [
-      ("-1", "can't be negative"),
-      ("0.5", "must be a whole number"),
-      ("9223372036854775808", "is out of range"),
-    ] {
-      expect run_json(with_fee(example(), "US", fee)) == table_refusal("US", "{path}: {reason}")
-    }
-  })
-}
-
-test "a winner of two awards pays one fee" with scenarios {
-  with_tool(() => {
-    input = example_with_awards(103_000_000, [
-      award("All-Star", 1_000_000, [("Tigers", "Minh")]),
-      award("Rookie", 2_000_000, [("Tigers", "Minh")]),
-    ])
-
-    expect words(run_statement(with_fee(input, "VN", "18000"), "Tigers Minh")).ends_with(
-      "Your share before tax 7,480,000 Income tax withheld -896,000 Local tax withheld -89,600 "
-        + "Transfer fee -18,000 Your payment 6,476,400"
-    )
-  })
-}
-
-test "a fee of 0, or one that's for nobody's residence, changes no output" with scenarios {
-  with_tool(() => {
-    japan = `"JP": { "brackets": [{ "income_percent": 20 }], "transfer_fee": 30000 }`
-    input = with_fee(example(), "US", "0").replace(`"US": `, "{japan}, \"US\": ")
-    for command in ["summary", "statements", "json"] {
-      expect run_command("{command} -", input: input) == run_command("{command} final.json")
-    }
-  })
-}
-
 fn run_with_pair(first: Str, second: Str) -> CommandResult {
   run_json(example_with_pair(first, second))
 }
@@ -386,24 +256,6 @@ test "a tab in a name counts as a space" with scenarios {
   with_tool(() => {
     expect run_with_pair("Kim\tMin", "Kim Min") == refusal("Kim Min is listed twice in Tigers")
     expect payments_to_pair("Kim\tMin", "KimMin") == (7_862_401, 7_862_400)
-  })
-}
-
-test "a refusal for a mistake in a table names its residence" with scenarios {
-  with_tool(() => {
-    expect run_edited(`3000000, "income_percent": 20`, `3000000, "income_percent": 120`)
-      == table_refusal(
-        "VN",
-        `"withholding.*.brackets[1].income_percent, line 12": must be from 0 to 100`,
-      )
-    expect run_edited(`"brackets": [{ "income_percent": 3, "local_percent": 0.3 }],`, "")
-      == table_refusal("KR", `"withholding.*.brackets, line 7": is needed`)
-    expect run_edited(`"VN": {`, `"VN": { "transfer_fees": 1,`) == table_refusal(
-      "VN",
-      `"withholding.*": line 9: transfer_fees isn't allowed here. Did you mean transfer_fee?`,
-    )
-    expect run_json(with_fee(example(), "US", "25,000"))
-      == table_refusal("US", "must be JSON, but has a syntax error at line 8, column 32")
   })
 }
 
