@@ -5,7 +5,7 @@ import server/scenarios { run_command }
 import ../main { with_tool }
 import ../samples { fees_and_payments }
 import ./inputs { award, example, example_with_awards, with_fee }
-import ./runs { printed_json, run_json, run_statement, table_refusal, words }
+import ./runs { printed_json, run_json, run_statement, run_summary, table_refusal, words }
 
 test "each person pays the fee of their own residence, and the arena retains it" with scenarios {
   with_tool(() => {
@@ -45,6 +45,21 @@ test "a winner of two awards pays one fee" with scenarios {
       "Your share before tax 7,480,000 Income tax withheld -896,000 Local tax withheld -89,600 "
         + "Transfer fee -18,000 Your payment 6,476,400"
     )
+  })
+}
+
+test "a fee takes an award's only won, and a winner of 0 won pays none" with scenarios {
+  with_tool(() => {
+    fan_vote = award("Fan Vote", 1, [("Magpies", "Sage"), ("Magpies", "Nova")])
+    input = with_fee(example_with_awards(100_000_001, [fan_vote]), "KR", "500")
+    summary = words(run_summary(input))
+    expect summary.contains("Amount Fan Vote Magpies Sage 1 Fan Vote Magpies Nova 0 Where")
+    expect summary.ends_with("Retained: transfer fees 2,001")
+    expect words(run_statement(input, "Magpies Sage")).ends_with("Transfer fee -1 Your payment 0")
+
+    novas_page = words(run_statement(input, "Magpies Nova"))
+    expect novas_page.contains("Your award, Fan Vote 0 Your share before tax")
+    expect not novas_page.contains("Transfer fee")
   })
 }
 

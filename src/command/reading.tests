@@ -1,7 +1,8 @@
-// Reading the input as a whole: its fields, and the ranges of its numbers.
+// Reading the input as a whole: its fields, its numbers, its encoding, and which mistake is named.
 import server/scenarios
 import ../main { with_tool }
-import ./runs { refusal, run_edited, table_refusal }
+import ./inputs { award, example, example_with_awards }
+import ./runs { refusal, run_edited, run_json, run_summary, table_refusal }
 
 test "a misspelled field is refused" with scenarios {
   with_tool(() => {
@@ -59,5 +60,58 @@ test "impossible amounts and percents are refused" with scenarios {
 
     expect run_edited(`"game_percent": 50`, `"fixed_percent": 91`)
       == refusal(`"standings[0].teams[0].members": the fixed percents add up to more than 100`)
+  })
+}
+
+test "a byte-order mark and Windows line ends change nothing" with scenarios {
+  with_tool(() => {
+    input = "\u{feff}" + example().replace("\n", "\r\n")
+    expect run_summary(input) == run_summary(example())
+  })
+}
+
+test "input in EUC-KR is refused" with scenarios {
+  text = example()
+  (before, some(after)) = text.cut_text("하늘") else panic("the example has this Korean name")
+  in_euc_kr: [u8] = [0xc7, 0xcf, 0xb4, 0xc3]
+  with_tool(() => {
+    expect run_summary(concat([before, in_euc_kr, after])) == refusal("must be JSON in UTF-8")
+  })
+}
+
+// `right` is a piece of the example's text, and `wrong` takes its place.
+data Mistake { right: Str, wrong: Str, message: Str }
+
+test "of several mistakes, one is refused at a time, in a fixed order" with scenarios {
+  mistakes = [
+    Mistake { right: "Frost", wrong: "Dawn", message: "Dawn is listed twice in Cranes" },
+    Mistake {
+      right: `"place_percents"`,
+      wrong: `"place_amounts": [200000000], "place_percents"`,
+      message: "the pool is 87,999,997 won short of the place amounts and awards",
+    },
+    Mistake {
+      right: `"winners": []`,
+      wrong: `"winners": [{ "team": "Cranes", "name": "Echo" }]`,
+      message: "there's nobody named Echo in a team named Cranes to win the award MVP",
+    },
+    Mistake {
+      right: `"US", "games": 6`,
+      wrong: `"JP", "games": 6`,
+      message: `there's no withholding table for "JP", the residence of Echo in Tigers`,
+    },
+    Mistake {
+      right: `"place": 3`,
+      wrong: `"place": 4`,
+      message: "the standings have place 4 where place 3 comes next",
+    },
+  ]
+
+  with_tool(() => {
+    for put_right, next in mistakes {
+      var input = example_with_awards(100_000_000, [award("MVP", 0, [])])
+      for mistake in mistakes[put_right..] { input = input.replace(mistake.right, mistake.wrong) }
+      expect run_json(input) == refusal(next.message)
+    }
   })
 }

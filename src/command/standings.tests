@@ -1,10 +1,10 @@
 // The placings, their teams, and the members of those.
 import json
-import payouts { Tournament }
-import server/scenarios
+import payouts { Share, Tournament }
+import server/scenarios { CommandResult }
 import ../main { with_tool }
 import ./inputs { example }
-import ./runs { printed_json, refusal, run_edited, run_json }
+import ./runs { printed_json, refusal, run_edited, run_json, run_statements, run_summary, words }
 
 // The example, with an empty list for one team's members.
 fn example_without_members(team: Str) -> Text {
@@ -19,6 +19,28 @@ test "a team whose members played no games is settled" with scenarios {
     var event = Tournament.from_json(example())
     for edit tiger in event.standings[0].teams[0].members { tiger.games = 0 }
     expect printed_json(json.encode(event)).totals.unallocated == 40_320_002
+  })
+}
+
+test "a coach who has games shares in the games pot" with scenarios {
+  with_tool(() => {
+    input = example().replace(`"games": 0`, `"games": 10`)
+    tigers = printed_json(input).settlement.placings[0].teams[0]
+    expect tigers.statements[3].share == Share { fixed: 4_480_000, for_games: 14_400_001 }
+    expect tigers.statements.map(each => each.payment)
+      == [13_924_801, 6_739_200, 2_880_000, 18_256_961]
+  })
+}
+
+test "with empty standings, the arena retains the pool and nobody has a statement" with scenarios {
+  with_tool(() => {
+    input = json.encode(Tournament { ..Tournament.from_json(example()), standings: [] })
+    summary = words(run_summary(input))
+    expect summary.contains(
+      "Place Team Prize Fine Organization Members Unallocated Uncollected fine Where the pool goes"
+    )
+    expect summary.ends_with("Retained: unawarded prizes 112,000,003")
+    expect run_statements(input) == CommandResult { exit_code: 0, stdout: "" }
   })
 }
 

@@ -104,6 +104,18 @@ test "everyone can look up their own statement, which names nobody else" with sc
   })
 }
 
+test "a name that begins with a dash is looked up after --" with scenarios {
+  with_tool(() => {
+    input = example().replace("Echo", "-Echo")
+    page = words(run_statement(input, "-- Tigers -Echo"))
+    expect page.starts_with("Seoul Winter Final: statement for -Echo, in won")
+    expect page.ends_with("Your payment 10,483,201")
+
+    taken_for_option = run_statement(input, "Tigers -Echo")
+    expect (taken_for_option.exit_code, taken_for_option.stdout) == (2, "")
+  })
+}
+
 // Fines and games pots
 
 test "a statement shows only the part of a fine that was collected" with scenarios {
