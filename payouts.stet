@@ -11,6 +11,7 @@ import ./src/money
 import ./src/names
 import ./src/placing
 import ./src/prizes
+import ./src/repeated_names
 import ./src/report
 import ./src/roster
 import ./src/team
@@ -58,7 +59,7 @@ pub type Totals = totals.Totals
 
 // Why a tournament is refused
 
-pub type ListedTwice = tournament.ListedTwice
+pub type ListedTwice = repeated_names.ListedTwice
 pub type PoolTooLarge = prizes.PoolTooLarge
 pub type PoolMismatch = prizes.PoolMismatch
 pub type AwardMistake = awards.AwardMistake

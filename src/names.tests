@@ -1,9 +1,10 @@
 // These tests compare names wherever the library does, so that none of those places can differ.
 import json
 import ./awards { Award, AwardMistake, Winner }
+import ./repeated_names { ListedTwice }
 import ./report
 import ./samples { final_of, final_won_by, player, players, team_of }
-import ./tournament { ListedTwice, Tournament }
+import ./tournament { Tournament }
 
 fn chars_where(is_wanted: fn(Char) -> Bool) -> List<Char> {
   var found = List<Char>()
