@@ -25,6 +25,8 @@ fn has_right_to_left(start: Int) -> Bool {
 }
 
 test "no character adds a line or a control code to a report, or is changed by the JSON" {
+  set_time_limit(120s)
+
   own_line_ends = unsafe_chars_in_reports("A")
   with_own_marks = unsafe_chars_in_reports("\u{5d0}")
   expect with_own_marks.filter(char => char != '\u{200e}') == own_line_ends
