@@ -14,6 +14,7 @@ import ./src/prizes
 import ./src/repeated_names
 import ./src/report
 import ./src/roster
+import ./src/statement
 import ./src/team
 import ./src/totals
 import ./src/tournament
@@ -52,8 +53,8 @@ pub type PlacingPayout = placing.PlacingPayout
 pub type TeamPayout = team.TeamPayout
 pub type AwardPayout = awards.AwardPayout
 pub type WinnerPayout = awards.WinnerPayout
-pub type Statement = team.Statement
-pub type Share = roster.Share
+pub type Statement = statement.Statement
+pub type Share = statement.Share
 pub type Tax = withholding.Tax
 pub type Totals = totals.Totals
 

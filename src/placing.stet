@@ -27,8 +27,7 @@ pub spec fn PlacingPayout.is_shared_equally(self) -> Bool {
 pub spec fn PlacingPayout.pays_each_team(self, placing: Placing, tables: Tables) -> Bool {
   @place == placing.place and @teams.size == placing.teams.size and every i, team in placing.teams {
     @teams[i].prize == money.equal_share(@combined_prize, @teams.size, i)
-      and @teams[i].follows_terms(team, tables)
-      and @teams[i].adds_awards_last(team, tables)
+      and @teams[i].is_worked_out_from(team, tables)
   }
 }
 
@@ -51,7 +50,7 @@ internal fn Placing.pay(
   claim if succeeds { result.is_shared_equally() }
   claim if succeeds { result.pays_each_team(self, tables) }
   claim if succeeds {
-    every i, team in result.teams { team.gives_awards(@teams[i], awards[i]) }
+    every i, team in result.teams { team.member_awards() == awards[i] }
   }
 
   spec least = combined_prize / @teams.size
@@ -61,17 +60,14 @@ internal fn Placing.pay(
     invariant teams.sum(paid => paid.prize) == least * i + min(i, combined_prize % @teams.size)
     invariant teams.sum(paid => paid.accounted_for())
       == teams.sum(paid => paid.prize) + awards[..i].sum(own => own.sum())
-    invariant every j, paid in teams { paid.gives_awards(@teams[j], awards[j]) }
+    invariant every j, paid in teams { paid.member_awards() == awards[j] }
     invariant every j, paid in teams {
       paid.prize == money.equal_share(combined_prize, @teams.size, j)
     }
 
-    invariant every j, paid in teams { paid.follows_terms(@teams[j], tables) }
-    invariant every j, paid in teams { paid.adds_awards_last(@teams[j], tables) }
+    invariant every j, paid in teams { paid.is_worked_out_from(@teams[j], tables) }
 
     teams.push(team.pay(money.equal_share(combined_prize, @teams.size, i), awards[i], tables))
-    prove teams[i].statements.map(statement => statement.share.awards) == awards[i]
-    prove teams[i].follows_terms(team, tables)
   }
 
   PlacingPayout { place: @place, combined_prize, teams }

@@ -6,7 +6,8 @@ import ./columns
 import ./money { Percent }
 import ./names
 import ./placing { PlacingPayout }
-import ./team { Statement, TeamPayout }
+import ./statement { Statement }
+import ./team { TeamPayout }
 import ./totals { Totals }
 import ./tournament { Settlement }
 import ./winnings { Part, Winnings }

@@ -31,13 +31,13 @@ fn fixed_units(members: [Member]) -> i128 {
 
 fn Member.game_weight(self) -> Int { Int(@games) * @contract.game_percent.units }
 
-// What a person earns before tax. Their awards are no part of the team's money.
-pub data Share { fixed: Won, for_games: Won, awards: Won = 0 }
+// What a member's contract gives them of the team's money.
+pub data ContractShare { fixed: Won, for_games: Won }
 
 pub data Division {
-  shares: List<Share>,  // One for each member, in the roster's order.
-  games_pot: Won,       // What the fixed shares leave.
-  unallocated: Won,     // The games pot if nobody's games count, and otherwise 0.
+  shares: List<ContractShare>,  // One for each member, in the roster's order.
+  games_pot: Won,               // What the fixed shares leave.
+  unallocated: Won,             // The games pot if nobody's games count, and otherwise 0.
 }
 
 // Says that each member has their fixed percent of the amount, and their games' part of the rest.
@@ -62,6 +62,10 @@ pub fn divide(amount: Won, members: Roster) -> Division {
   claim result.shares.sum(share => share.fixed + share.for_games) + result.unallocated == amount
   claim follows_contracts(result, amount, members)
 
+  // The arena keeps the games pot only if nobody's games count.
+  spec any_games_count = members.any(each => each.games > 0 and each.contract.game_percent > 0)
+  claim result.unallocated == if any_games_count { 0 } else { result.games_pot }
+
   // The games pot is the last share of the first split, so it's empty if the fixed ones make 100%.
   fixed_weights = members.map(member => member.contract.fixed_percent.units)
   fixed = money.split(amount, fixed_weights + [Int(whole - fixed_units(members))])
@@ -75,7 +79,7 @@ pub fn divide(amount: Won, members: Roster) -> Division {
     List.filled(members.size, Won(0))
   }
 
-  var shares = List<Share>()
+  var shares = List<ContractShare>()
   for i in 0..members.size {
     invariant shares.size == i
     invariant every j, share in shares {
@@ -86,7 +90,7 @@ pub fn divide(amount: Won, members: Roster) -> Division {
     invariant shares.sum(share => share.fixed + share.for_games)
       == fixed[..i].sum() + for_games[..i].sum()
 
-    shares.push(Share { fixed: fixed[i], for_games: for_games[i] })
+    shares.push(ContractShare { fixed: fixed[i], for_games: for_games[i] })
   }
 
   Division { shares, games_pot, unallocated: if has_games { 0 } else { games_pot } }

@@ -1,6 +1,8 @@
+import ./roster { Member }
 import ./samples {
   fees_and_payments, flat_table, player, players, taxes_and_payments, team_of, threshold_table,
 }
+import ./withholding { Tax }
 
 const tables: Tables = Map.of_pairs([("KR", flat_table(3, 0.3)), ("US", flat_table(20, 2))])
 const with_threshold: Tables = Map.of_pairs([("KR", threshold_table), ("US", flat_table(20, 2))])

@@ -1,6 +1,7 @@
 // Adds up where a settlement's money goes, for the arena to reconcile with its pool.
 import ./money { Won }
-import ./team { Statement, TeamPayout }
+import ./statement { Statement }
+import ./team { TeamPayout }
 import ./tournament { Settlement }
 
 pub data Totals {

@@ -161,7 +161,7 @@ pub fn Tournament.settle(self) -> Settlement
     prove combined_prize + won.sum(own => own.sum()) <= Int.max_value()
     prove every j, team in placing.teams { won[j].size == team.members.size }
     placings.push(placing.pay(combined_prize, won, @withholding))
-    proof totals_reach_shares(placings[i], placing, won, award_payouts)
+    proof totals_reach_shares(placings[i], placing, @withholding, won, award_payouts)
     teams_ahead += placing.teams.size
   }
 
@@ -194,8 +194,8 @@ pub proof fn other_teams_change_nothing(a: Tournament, b: Tournament, at: Size, 
   if a.settle() returns first and b.settle() returns second {
     team = a.standings[at].teams[seat]
     (one, other) = (first.placings[at].teams[seat], second.placings[at].teams[seat])
-    prove one.adds_awards_last(team, a.withholding)
-    prove other.adds_awards_last(team, a.withholding)
+    prove one.is_worked_out_from(team, a.withholding)
+    prove other.is_worked_out_from(team, a.withholding)
     prove has_awards(first.placings[at], first.awards)
     prove has_awards(second.placings[at], second.awards)
     prove every i, member in team.members {
@@ -242,8 +242,8 @@ pub proof fn other_winners_change_nothing(
   if a.settle() returns first and b.settle() returns second {
     prove first.pool == second.pool
     prove first.placings[at].teams[seat].prize == second.placings[at].teams[seat].prize
-    prove first.placings[at].teams[seat].adds_awards_last(team, a.withholding)
-    prove second.placings[at].teams[seat].adds_awards_last(team, a.withholding)
+    prove first.placings[at].teams[seat].is_worked_out_from(team, a.withholding)
+    prove second.placings[at].teams[seat].is_worked_out_from(team, a.withholding)
     prove has_awards(first.placings[at], first.awards)
     prove has_awards(second.placings[at], second.awards)
     if is_bystander {
@@ -302,8 +302,8 @@ pub proof fn fees_change_only_payments(
     prove first.pool == second.pool
     prove first.awards == second.awards
     prove first.placings[at].teams[seat].prize == second.placings[at].teams[seat].prize
-    prove first.placings[at].teams[seat].adds_awards_last(team, a.withholding)
-    prove second.placings[at].teams[seat].adds_awards_last(team, b.withholding)
+    prove first.placings[at].teams[seat].is_worked_out_from(team, a.withholding)
+    prove second.placings[at].teams[seat].is_worked_out_from(team, b.withholding)
     prove has_awards(first.placings[at], first.awards)
     prove has_awards(second.placings[at], second.awards)
     prove first.placings[at].teams[seat].statements[row].share

@@ -236,11 +236,12 @@ proof fn wins_the_same(
 proof fn totals_reach_shares(
   payout: PlacingPayout,
   placing: Placing,
+  tables: Tables,
   won: [List<Won>],
   payouts: [AwardPayout],
 ) {
-  require payout.teams.size == placing.teams.size == won.size
+  require payout.pays_each_team(placing, tables), won.size == placing.teams.size
   require every i, own in won { winnings.are_totals_of(own, payouts, placing.teams[i]) }
-  require every i, team in payout.teams { team.gives_awards(placing.teams[i], won[i]) }
+  require every i, team in payout.teams { team.member_awards() == won[i] }
   claim has_awards(payout, payouts)
 }
