@@ -1,6 +1,7 @@
 // Finds each award's winners in the standings, and shares the award among them.
 import ./money { Won }
 import ./names { Name }
+import ./people { Identity, Person, identify, is_same_person }
 import ./placing { Placing }
 import ./team { Team }
 
@@ -9,7 +10,7 @@ pub data Winner { team: Text, name: Text }
 
 pub data Award { name: Name, amount: Won, winners: List<Winner> }
 
-// One winner's part of an award, before tax. The names are spelled as in the standings.
+// What one winner gets of an award, before tax. The names are spelled as in the standings.
 pub data WinnerPayout { team: Text, name: Text, amount: Won }
 
 pub data AwardPayout { name: Text, amount: Won, winners: List<WinnerPayout> }
@@ -36,38 +37,35 @@ pub AwardMistake is Shown {
   }
 }
 
-// This is the same for two winners if they're one person, however the names are typed.
-fn Winner.key(self) -> (Text, Text) { (names.key(@team), names.key(@name)) }
+internal spec fn Winner.person(self) -> Person { Person { team: @team, name: @name } }
+
+internal spec fn WinnerPayout.person(self) -> Person { Person { team: @team, name: @name } }
 
 // Says that the standings have this person, however the names are typed.
 pub spec fn Winner.is_found_in(self, standings: [Placing]) -> Bool {
   any placing in standings {
     any team in placing.teams {
-      any member in team.members {
-        names.key(team.name) == names.key(@team) and names.key(member.name) == names.key(@name)
-      }
+      any member in team.members { is_same_person(team.person(member), @person()) }
     }
   }
 }
 
 // Says that the standings have this person, with exactly this spelling.
-pub spec fn is_listed(standings: [Placing], team_name: Str, name: Str) -> Bool {
+pub spec fn is_listed(standings: [Placing], person: Person) -> Bool {
   any placing in standings {
     any team in placing.teams {
-      any member in team.members { team.name == team_name and member.name == name }
+      any member in team.members { team.person(member) == person }
     }
   }
 }
 
 pub spec fn Award.has_valid_winners(self, standings: [Placing]) -> Bool {
-  @winners.all_distinct(winner => (names.key(winner.team), names.key(winner.name)))
+  @winners.all_distinct(winner => winner.person().identity())
     and every winner in @winners { winner.is_found_in(standings) }
 }
 
 pub spec fn Award.is_won_by(self, team: Str, name: Str) -> Bool {
-  any winner in @winners {
-    names.key(winner.team) == names.key(team) and names.key(winner.name) == names.key(name)
-  }
+  any winner in @winners { is_same_person(winner.person(), Person { team, name }) }
 }
 
 pub spec fn are_valid(awards: [Award], standings: [Placing]) -> Bool {
@@ -76,9 +74,7 @@ pub spec fn are_valid(awards: [Award], standings: [Placing]) -> Bool {
 }
 
 pub spec fn WinnerPayout.is_paid_to(self, winner: Winner, standings: [Placing]) -> Bool {
-  names.key(@team) == names.key(winner.team)
-    and names.key(@name) == names.key(winner.name)
-    and is_listed(standings, @team, @name)
+  is_same_person(@person(), winner.person()) and is_listed(standings, @person())
 }
 
 // Says that the payout goes to the award's own winners, in their order.
@@ -119,7 +115,7 @@ internal fn pay(awards: [Award], standings: [Placing]) -> List<AwardPayout> {
 
   // Comparing names is slow, so a tournament without awards shouldn't pay for a directory.
   if awards.is_empty() { return [] }
-  people = directory_of(standings)
+  directory = directory_of(standings)
 
   var award_names = Set<Text>(), payouts = List<AwardPayout>()
   for i, award in awards {
@@ -131,21 +127,21 @@ internal fn pay(awards: [Award], standings: [Placing]) -> List<AwardPayout> {
     }
 
     if not award_names.add(names.key(award.name)) { fail AwardMistake.repeated_award(award.name) }
-    payouts.push(award.pay(people, proof_only(standings)))
+    payouts.push(award.pay(directory, proof_only(standings)))
   }
 
   payouts
 }
 
-fn Award.pay(self, people: Directory, standings: ProofOnly<[Placing]>) -> AwardPayout {
-  proved require is_directory_of(people, standings)
+fn Award.pay(self, directory: Directory, standings: ProofOnly<[Placing]>) -> AwardPayout {
+  proved require is_directory_of(directory, standings)
   claim succeeds == @has_valid_winners(standings)
   claim if succeeds { result.pays_each_winner(self, standings) }
   claim if succeeds { result.is_shared_equally() }
 
-  var keys = Set<(Text, Text)>(), winners = List<WinnerPayout>()
+  var identities = Set<Identity>(), winners = List<WinnerPayout>()
   for i, winner in @winners {
-    invariant keys.keys() == @winners[..i].map(seen => (names.key(seen.team), names.key(seen.name)))
+    invariant identities.keys() == @winners[..i].map(seen => seen.person().identity())
     invariant winners.size == i
     invariant every j, paid in winners { paid.is_paid_to(@winners[j], standings) }
     invariant every j, paid in winners {
@@ -156,9 +152,9 @@ fn Award.pay(self, people: Directory, standings: ProofOnly<[Placing]>) -> AwardP
       or winners.sum(paid => paid.amount)
         == @amount / @winners.size * i + min(i, @amount % @winners.size)
 
-    key = winner.key()
-    person = people.get(key) else fail AwardMistake.unknown_winner(@name, winner)
-    if not keys.add(key) { fail AwardMistake.repeated_winner(@name, winner) }
+    identity = identify(winner.team, winner.name)
+    person = directory.get(identity) else fail AwardMistake.unknown_winner(@name, winner)
+    if not identities.add(identity) { fail AwardMistake.repeated_winner(@name, winner) }
     amount = money.equal_share(@amount, @winners.size, i)
     winners.push(WinnerPayout { team: person.team, name: person.name, amount })
   }
@@ -166,56 +162,52 @@ fn Award.pay(self, people: Directory, standings: ProofOnly<[Placing]>) -> AwardP
   AwardPayout { name: @name, amount: @amount, winners }
 }
 
-// Everyone as they're spelled in the standings, by their key.
-type Directory = Map<(Text, Text), Winner>
+// Everyone as they're spelled in the standings.
+type Directory = Map<Identity, Person>
 
-spec fn has_no_stranger(people: Directory, standings: [Placing]) -> Bool {
-  every key, person in people {
-    key == (names.key(person.team), names.key(person.name))
-      and is_listed(standings, person.team, person.name)
+spec fn has_no_stranger(directory: Directory, standings: [Placing]) -> Bool {
+  every identity, person in directory {
+    identity == person.identity() and is_listed(standings, person)
   }
 }
 
-spec fn has_team(people: Directory, team: Team) -> Bool {
-  every member in team.members { people.has((names.key(team.name), names.key(member.name))) }
+spec fn has_team(directory: Directory, team: Team) -> Bool {
+  every member in team.members { directory.has(team.person(member).identity()) }
 }
 
-spec fn is_directory_of(people: Directory, standings: [Placing]) -> Bool {
-  has_no_stranger(people, standings)
-    and standings.all(placing => placing.teams.all(team => has_team(people, team)))
+spec fn is_directory_of(directory: Directory, standings: [Placing]) -> Bool {
+  has_no_stranger(directory, standings)
+    and standings.all(placing => placing.teams.all(team => has_team(directory, team)))
 }
 
 fn directory_of(standings: [Placing]) -> Directory {
   claim is_directory_of(result, standings)
 
-  var people: Directory = Map()
+  var directory: Directory = Map()
   for at, placing in standings {
-    invariant has_no_stranger(people, standings)
+    invariant has_no_stranger(directory, standings)
     invariant every i in 0..at {
-      every done in standings[i].teams { has_team(people, done) }
+      every done in standings[i].teams { has_team(directory, done) }
     }
 
     for seat, team in placing.teams {
-      invariant has_no_stranger(people, standings)
+      invariant has_no_stranger(directory, standings)
       invariant every i in 0..at {
-        every done in standings[i].teams { has_team(people, done) }
+        every done in standings[i].teams { has_team(directory, done) }
       }
 
-      invariant every i in 0..seat { has_team(people, placing.teams[i]) }
+      invariant every i in 0..seat { has_team(directory, placing.teams[i]) }
 
-      spec before = people
+      spec before = directory
       for row, member in team.members {
-        invariant has_no_stranger(people, standings)
-        invariant every key, _ in before { people.has(key) }
-        invariant every i in 0..row {
-          people.has((names.key(team.name), names.key(team.members[i].name)))
-        }
+        invariant has_no_stranger(directory, standings)
+        invariant every identity, _ in before { directory.has(identity) }
+        invariant every i in 0..row { directory.has(team.person(team.members[i]).identity()) }
 
-        person = Winner { team: team.name, name: member.name }
-        people[person.key()] = person
+        directory[identify(team.name, member.name)] = Person { team: team.name, name: member.name }
       }
     }
   }
 
-  people
+  directory
 }

@@ -34,11 +34,17 @@ pub proof fn other_teams_change_nothing(a: Tournament, b: Tournament, at: Size, 
     prove every i, member in team.members {
       one.statements[i].share.awards == other.statements[i].share.awards
     } by {
-      wins_the_same(a, b, first.awards, second.awards, team.name, member.name)
+      wins_the_same(a, b, first.awards, second.awards, team.person(member))
     }
 
     same_terms_pay_the_same(one, other, team, a.withholding)
   }
+}
+
+// Says that the award is unchanged, or that the person wins it neither before nor after.
+pub spec fn is_bystander(person: Person, before: Award, after: Award) -> Bool {
+  before == after
+    or not (before.is_won_by(person.team, person.name) or after.is_won_by(person.team, person.name))
 }
 
 // Who wins an award never changes what any other person or any organization receives. The two
@@ -56,16 +62,13 @@ pub proof fn other_winners_change_nothing(
   require row < a.standings[at].teams[seat].members.size
 
   spec team = a.standings[at].teams[seat]
-  spec name = team.members[row].name
-  spec is_bystander = every i, award in a.awards {
-    award == b.awards[i]
-      or not (award.is_won_by(team.name, name) or b.awards[i].is_won_by(team.name, name))
-  }
+  spec person = team.person(team.members[row])
+  spec is_unaffected = every i, award in a.awards { is_bystander(person, award, b.awards[i]) }
 
   claim if a.settle() returns first and b.settle() returns second {
     (one, other) = (first.placings[at].teams[seat], second.placings[at].teams[seat])
     one.organization_cut == other.organization_cut
-      and if is_bystander { one.statements[row] == other.statements[row] }
+      and if is_unaffected { one.statements[row] == other.statements[row] }
   }
 
   if a.settle() returns first and b.settle() returns second {
@@ -75,10 +78,10 @@ pub proof fn other_winners_change_nothing(
     prove second.placings[at].teams[seat].is_worked_out_from(team, a.withholding)
     prove has_awards(first.placings[at], first.awards)
     prove has_awards(second.placings[at], second.awards)
-    if is_bystander {
-      wins_the_same(a, b, first.awards, second.awards, team.name, name)
-      prove first.placings[at].teams[seat].statements[row].share.awards
-        == second.placings[at].teams[seat].statements[row].share.awards
+    if is_unaffected {
+      wins_the_same(a, b, first.awards, second.awards, person)
+      prove first.placings[at].teams[seat].statements[row].share
+        == second.placings[at].teams[seat].statements[row].share
     }
   }
 }

@@ -5,6 +5,7 @@ import ./awards { AwardPayout }
 import ./columns
 import ./money { Percent }
 import ./names
+import ./people { Person, is_same_person }
 import ./placing { PlacingPayout }
 import ./statement { Statement }
 import ./team { TeamPayout }
@@ -121,22 +122,13 @@ pub fn all_statements(settlement: Settlement) -> Text {
   pages.join("\n")
 }
 
-// Says that these are the names of the team and the member, however they're typed.
-pub spec fn is_named(
-  team: TeamPayout,
-  statement: Statement,
-  team_name: Str,
-  member_name: Str,
-) -> Bool {
-  names.key(team.name) == names.key(team_name)
-    and names.key(statement.member.name) == names.key(member_name)
-}
-
 pub fn statement_for(settlement: Settlement, team_name: Str, member_name: Str) -> Text? {
+  spec wanted = Person { team: team_name, name: member_name }
+
   // Everyone can be found, and nobody is given someone else's statement.
   claim (result is not none) == any placing in settlement.placings {
     any team in placing.teams {
-      any statement in team.statements { is_named(team, statement, team_name, member_name) }
+      any statement in team.statements { is_same_person(team.person(statement), wanted) }
     }
   }
 
@@ -144,7 +136,7 @@ pub fn statement_for(settlement: Settlement, team_name: Str, member_name: Str) -
     any placing in settlement.placings {
       any team in placing.teams {
         any statement in team.statements {
-          is_named(team, statement, team_name, member_name)
+          is_same_person(team.person(statement), wanted)
             and page == statement_page(
               settlement.name,
               placing,
@@ -179,20 +171,21 @@ fn statement_page(
   statement: Statement,
   winnings: Winnings,
 ) -> Text {
-  proved require winnings.parts(team.name, statement.member.name).sum(part => part.amount)
+  proved require winnings.parts(team.person(statement)).sum(part => part.amount)
     == statement.share.awards
 
   // The amounts on the page are this person's, and are the ones that were proved to add up.
   claim result.ends_with(
-    amounts(statement_lines(team, statement, winnings.parts(team.name, statement.member.name)))
+    amounts(statement_lines(team, statement, winnings.parts(team.person(statement))))
   )
 
   member = statement.member
+  won = winnings.parts(Person { team: team.name, name: member.name })
   finish = (if placing.teams.size == 1 { "place " } else { "tied for places " }) + places(placing)
   heading("{event}: statement for {member.name}, in won")
     + heading("{team.name} ({finish}), {member.role.name}, tax residence {member.residence}")
     + retained_pot_line(team)
-    + amounts(statement_lines(team, statement, winnings.parts(team.name, member.name)))
+    + amounts(statement_lines(team, statement, won))
 }
 
 // Without this line, the pot would seem to have gone to the person's teammates.

@@ -3,11 +3,16 @@
 import json { Json }
 import ./money { Percent, Won, whole }
 import ./names { Name }
-import ./roster { ContractShare, Roster }
+import ./people { Person }
+import ./roster { ContractShare, Member, Roster }
 import ./statement { Share, Statement }
 import ./withholding { Tables }
 
 pub data Team { name: Name, fine: Won = 0, organization_percent: Percent, members: Roster }
+
+internal spec fn Team.person(self, member: Member) -> Person {
+  Person { team: @name, name: member.name }
+}
 
 pub type TeamPayout {
   pub readonly name: Text,
@@ -39,6 +44,10 @@ pub spec fn TeamPayout.accounted_for(self) -> Int {
     + @organization_cut
     + @fine_collected
     + @unallocated
+}
+
+internal spec fn TeamPayout.person(self, statement: Statement) -> Person {
+  Person { team: @name, name: statement.member.name }
 }
 
 // Each member's total of individual awards, in the roster's order.

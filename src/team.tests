@@ -1,4 +1,3 @@
-import ./roster { Member }
 import ./samples {
   fees_and_payments, flat_table, player, players, taxes_and_payments, team_of, threshold_table,
 }

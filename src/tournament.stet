@@ -61,7 +61,7 @@ pub spec fn Settlement.accounted_for(self) -> Int {
 pub spec fn has_awards(placing: PlacingPayout, payouts: [AwardPayout]) -> Bool {
   every team in placing.teams {
     every statement in team.statements {
-      statement.share.awards == total_won(payouts, team.name, statement.member.name)
+      statement.share.awards == total_won(payouts, team.person(statement))
     }
   }
 }
@@ -129,7 +129,7 @@ pub fn Tournament.settle(self) -> Settlement
   pool = Pool(@base_prize, @merchandise, @place_amounts, @place_percents, award_amounts)
   award_payouts = awards.pay(@awards, @standings)
   winnings = Winnings(award_payouts)
-  proof every_part_is_paid_once(award_payouts, @standings)
+  proof every_winner_is_paid_once(award_payouts, @standings)
   prove pool.place_prizes.sum()
       + @standings.sum(placing => won_in(award_payouts, placing))
       + award_payouts.sum(award => award.unawarded())
