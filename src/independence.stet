@@ -1,4 +1,5 @@
 // Compares two tournaments, to show whose money a team's terms, an award or a fee can't change.
+// `at` is a placing's position in the standings, `seat` a team's in it, and `row` a member's.
 part of tournament
 
 import ./team { same_terms_pay_the_same }
@@ -72,16 +73,16 @@ pub proof fn other_winners_change_nothing(
   }
 
   if a.settle() returns first and b.settle() returns second {
+    (one, other) = (first.placings[at].teams[seat], second.placings[at].teams[seat])
     prove first.pool == second.pool
-    prove first.placings[at].teams[seat].prize == second.placings[at].teams[seat].prize
-    prove first.placings[at].teams[seat].is_worked_out_from(team, a.withholding)
-    prove second.placings[at].teams[seat].is_worked_out_from(team, a.withholding)
+    prove one.prize == other.prize
+    prove one.is_worked_out_from(team, a.withholding)
+    prove other.is_worked_out_from(team, a.withholding)
     prove has_awards(first.placings[at], first.awards)
     prove has_awards(second.placings[at], second.awards)
     if is_unaffected {
       wins_the_same(a, b, first.awards, second.awards, person)
-      prove first.placings[at].teams[seat].statements[row].share
-        == second.placings[at].teams[seat].statements[row].share
+      prove one.statements[row].share == other.statements[row].share
     }
   }
 }
@@ -131,14 +132,14 @@ pub proof fn fees_change_only_payments(
   }
 
   if a.settle() returns first and b.settle() returns second {
+    (one, other) = (first.placings[at].teams[seat], second.placings[at].teams[seat])
     prove first.pool == second.pool
     prove first.awards == second.awards
-    prove first.placings[at].teams[seat].prize == second.placings[at].teams[seat].prize
-    prove first.placings[at].teams[seat].is_worked_out_from(team, a.withholding)
-    prove second.placings[at].teams[seat].is_worked_out_from(team, b.withholding)
+    prove one.prize == other.prize
+    prove one.is_worked_out_from(team, a.withholding)
+    prove other.is_worked_out_from(team, b.withholding)
     prove has_awards(first.placings[at], first.awards)
     prove has_awards(second.placings[at], second.awards)
-    prove first.placings[at].teams[seat].statements[row].share
-      == second.placings[at].teams[seat].statements[row].share
+    prove one.statements[row].share == other.statements[row].share
   }
 }
