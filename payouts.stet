@@ -12,7 +12,9 @@ import ./src/names
 import ./src/placing
 import ./src/prizes
 import ./src/repeated_names
-import ./src/report
+import ./src/report/export
+import ./src/report/statements
+import ./src/report/summary
 import ./src/roster
 import ./src/statement
 import ./src/team
@@ -70,15 +72,15 @@ pub type UnknownResidence = team.UnknownResidence
 // Reports
 
 // The arena's view: where the pool came from, each team's part, and where all of it goes.
-pub fn summary(settlement: Settlement) -> Text { report.summary(settlement) }
+pub fn summary(settlement: Settlement) -> Text { summary.summary(settlement) }
 
 // Everyone's statements, with a blank line between them.
-pub fn all_statements(settlement: Settlement) -> Text { report.all_statements(settlement) }
+pub fn all_statements(settlement: Settlement) -> Text { statements.all_statements(settlement) }
 
 // One person's statement, or none if there's no such team or it has no such member.
 pub fn statement_for(settlement: Settlement, team_name: Str, member_name: Str) -> Text? {
-  report.statement_for(settlement, team_name, member_name)
+  statements.statement_for(settlement, team_name, member_name)
 }
 
 // The whole settlement and its totals, for other programs.
-pub fn as_json(settlement: Settlement) -> Text { report.as_json(settlement) }
+pub fn as_json(settlement: Settlement) -> Text { export.as_json(settlement) }

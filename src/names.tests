@@ -2,7 +2,7 @@
 import json
 import ./awards { Award, AwardMistake, Winner }
 import ./repeated_names { ListedTwice }
-import ./report
+import ./report/statements { statement_for }
 import ./samples { final_of, final_won_by, player, players, team_of }
 import ./tournament { Tournament }
 
@@ -46,7 +46,7 @@ fn json_with(team: Str, member: Str) -> Text {
 
 fn expect_same_name(name: Str, twin: Str) {
   expect tigers_with([name, twin]).settle() fails ListedTwice.member(_, _)
-  expect report.statement_for(tigers_with([twin]).settle(), "Tigers", name) is not none
+  expect statement_for(tigers_with([twin]).settle(), "Tigers", name) is not none
 
   var event = final_of([(1, 2)])
   event.standings[0].teams = [team_of(name, [player("Dawn")]), team_of(twin, [player("Dawn")])]

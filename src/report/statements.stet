@@ -1,111 +1,13 @@
-// Writes a settlement out, for people and for other programs.
-import json { Json }
-import printf
-import ./awards { AwardPayout }
-import ./columns
-import ./money { Percent }
-import ./names
-import ./people { Person, is_same_person }
-import ./placing { PlacingPayout }
-import ./statement { Statement }
-import ./team { TeamPayout }
-import ./totals { Totals }
-import ./tournament { Settlement }
-import ./winnings { Part, Winnings }
-
-data Export { settlement: Settlement, totals: Totals }
-
-Export is Json
-
-pub fn as_json(settlement: Settlement) -> Text {
-  encoded = json.encode(Export { settlement, totals: Totals(settlement) })
-  json.pretty(escape_unsafe_chars(encoded)) + "\n"
-}
-
-// JSON allows some characters in a string that would still break a line or control the terminal.
-fn escape_unsafe_chars(compact_json: Str) -> Text {
-  var escaped = ""
-  for char in compact_json.chars {
-    if char.is_unsafe_to_print() {
-      for unit in "{char}".to_utf16() { escaped.add("\\u{unit.hex(4)}") }
-    } else {
-      escaped.push_char(char)
-    }
-  }
-
-  escaped
-}
-
-// The arena's view: where the pool came from, each team's part, and where all of it goes.
-pub fn summary(settlement: Settlement) -> Text {
-  pool = settlement.pool
-  totals = Totals(settlement)
-  sources = amounts([
-    ("Base prize", pool.base_prize),
-    ("From merchandise", pool.from_merchandise),
-    ("Pool", pool.total),
-  ])
-
-  var destinations: List<(Text, Int)> = [
-    ("Paid to players and coaches", totals.to_members),
-    ("Paid to organizations", totals.to_organizations),
-    ("Withheld: income tax", totals.income_tax),
-    ("Withheld: local tax", totals.local_tax),
-    ("Retained: fines", totals.fines),
-    ("Retained: unallocated games pots", totals.unallocated),
-    ("Retained: unawarded prizes", totals.unawarded),
-  ]
-
-  if totals.transfer_fees > 0 {
-    destinations.push(("Retained: transfer fees", totals.transfer_fees))
-  }
-
-  awards = if settlement.awards.is_empty() { "" } else { award_table(settlement.awards) + "\n" }
-  heading("{settlement.name}: prize payouts, in won")
-    + "{sources}\n{team_table(settlement.placings)}\n{awards}Where the pool goes\n"
-    + amounts(destinations)
-}
-
-fn team_table(placings: [PlacingPayout]) -> Text {
-  var rows: List<List<Text>> = [
-    [
-      "Place", "Team", "Prize", "Fine", "Organization", "Members", "Unallocated",
-      "Uncollected fine",
-    ],
-  ]
-
-  for placing in placings {
-    for team in placing.teams {
-      figures: List<Int> = [
-        team.prize,
-        team.fine_collected,
-        team.organization_cut,
-        team.roster_total - team.unallocated,
-        team.unallocated,
-        team.fine_uncollected,
-      ]
-
-      rows.push([places(placing), team.name] + figures.map(figure => figure.with_commas()))
-    }
-  }
-
-  columns.lay_out(rows, [:left, :left, :right, :right, :right, :right, :right, :right])
-}
-
-fn award_table(awards: [AwardPayout]) -> Text {
-  var rows: List<List<Text>> = [["Award", "Team", "Winner", "Amount"]]
-  for award in awards {
-    if award.winners.is_empty() {
-      rows.push([award.name, "", "not awarded", award.amount.with_commas()])
-    }
-
-    for winner in award.winners {
-      rows.push([award.name, winner.team, winner.name, winner.amount.with_commas()])
-    }
-  }
-
-  columns.lay_out(rows, [:left, :left, :left, :right])
-}
+// Writes each person's statement as a page of text, and finds one person's by name.
+import ../money { Percent }
+import ../names
+import ../people { Person, is_same_person }
+import ../placing { PlacingPayout }
+import ../statement { Statement }
+import ../team { TeamPayout }
+import ../tournament { Settlement }
+import ../winnings { Part, Winnings }
+import ./layout { amounts, heading, places }
 
 // Everyone's statements, with a blank line between them.
 pub fn all_statements(settlement: Settlement) -> Text {
@@ -237,20 +139,6 @@ fn statement_lines(team: TeamPayout, statement: Statement, won: [Part]) -> List<
   // This makes it quick to prove that the page adds up, with the fee's line or without it.
   prove adds_up(to_payment)
   from_team + from_awards + to_payment
-}
-
-// Names come from the input, and mustn't be able to forge a line or control the terminal.
-fn heading(text: Str) -> Text { printf.replace_control_chars(text) + "\n" }
-
-fn amounts(rows: [(Text, Int)]) -> Text {
-  cells: List<List<Text>> = rows.map(((label, amount)) => ["  {label}", amount.with_commas()])
-  columns.lay_out(cells, [:left, :right])
-}
-
-// The places that the teams occupy, such as 2 or 3-4.
-fn places(placing: PlacingPayout) -> Text {
-  last = i128(placing.place) + placing.teams.size - 1
-  if last == placing.place { "{last}" } else { "{placing.place}-{last}" }
 }
 
 fn percent_text(percent: Percent) -> Text { "{percent.text().without_trailing_zeros()}%" }
