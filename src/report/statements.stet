@@ -97,23 +97,20 @@ fn retained_pot_line(team: TeamPayout) -> Text {
   "No games count on this team, so the arena retains its games pot of {pot}.\n"
 }
 
-// Says that the last line is the total of those above it.
-spec fn adds_up(lines: [(Text, Int)]) -> Bool {
-  lines.last() is some((_, total)) and lines[..lines.size - 1].sum(((_, amount)) => amount) == total
-}
+spec fn with_total(figures: [Int]) -> [Int] { figures + [figures.sum()] }
 
 fn statement_lines(team: TeamPayout, statement: Statement, won: [Part]) -> List<(Text, Int)> {
   proved require won.sum(part => part.amount) == statement.share.awards
 
+  spec to_roster = [team.prize, -team.fine_collected, -team.organization_cut]
+  spec earnings = [statement.share.fixed, statement.share.for_games] + won.map(part => part.amount)
+  spec taxes = [-statement.tax.income, -statement.tax.local]
+  spec fee = if statement.transfer_fee > 0 { [-statement.transfer_fee] } else { [] }
+
   // Someone who checks their statement with a calculator finds no won missing.
-  spec before_tax = 6 + won.size
-  claim result.size == 10 + won.size + if statement.transfer_fee > 0 { 1 } else { 0 }
-  claim adds_up(result[..4])
-    and adds_up(result[4..before_tax + 1])
-    and adds_up(result[before_tax..])
-  claim result[0].1 == team.prize and result[result.size - 1].1 == statement.payment
-  claim every i, part in won { result[6 + i].1 == part.amount }
-  claim if statement.transfer_fee > 0 { result[result.size - 2].1 == -statement.transfer_fee }
+  claim result.map(((_, amount)) => amount)
+    == with_total(to_roster) + earnings + with_total([earnings.sum()] + taxes + fee)
+  claim result.last() is some((_, paid)) and paid == statement.payment
 
   Statement { member, share, tax, transfer_fee, payment } = statement
   games = Int(member.games).with_noun("game", "games")
@@ -135,9 +132,6 @@ fn statement_lines(team: TeamPayout, statement: Statement, won: [Part]) -> List<
 
   if transfer_fee > 0 { to_payment.push(("Transfer fee", -transfer_fee)) }
   to_payment.push(("Your payment", payment))
-
-  // This makes it quick to prove that the page adds up, with the fee's line or without it.
-  prove adds_up(to_payment)
   from_team + from_awards + to_payment
 }
 
