@@ -1,4 +1,5 @@
-// Works out the tax to withhold from one person's share, by a table that the arena supplies.
+// The table that the arena supplies for each residence, with its tax rates and its transfer fee,
+// and the tax that it takes from one person's share.
 import ./money { Percent, Won, whole }
 
 // The rates for the part of a share that's over `over` won, up to the next bracket. Both are

@@ -1,4 +1,4 @@
-import ./samples { flat_table }
+import ./samples { flat_table, threshold_table }
 
 test "each tax is rounded down by itself" {
   expect flat_table(3, 0.3).tax_on(1_234_567) == Tax { income: 37_037, local: 3_703 }
@@ -12,7 +12,7 @@ test "the smallest and largest shares and rates" {
   expect flat_table(100, 0).tax_on(most) == Tax { income: most, local: 0 }
 }
 
-test "a bracket taxes only the part that's over its threshold" {
+test "a bracket taxes only the part that's over its start" {
   rates = Table {
     brackets: [
       Bracket { income_percent: 20, local_percent: 2 },
@@ -25,10 +25,9 @@ test "a bracket taxes only the part that's over its threshold" {
 }
 
 test "a share up to the table's threshold isn't taxed, and a larger one is taxed whole" {
-  rates = Table { ..flat_table(4, 0.4, 10), tax_free_up_to: 250_000 }
-  expect rates.tax_on(each(0, 249_999, 250_000)) == Tax { income: 0, local: 0 }
-  expect rates.tax_on(250_001) == Tax { income: 10_000, local: 1_000 }
-  expect rates.tax_on(1_000_000) == Tax { income: 40_000, local: 4_000 }
+  expect threshold_table.tax_on(each(0, 249_999, 250_000)) == Tax { income: 0, local: 0 }
+  expect threshold_table.tax_on(250_001) == Tax { income: 10_000, local: 1_000 }
+  expect threshold_table.tax_on(1_000_000) == Tax { income: 40_000, local: 4_000 }
 }
 
 test "without a threshold even one won is taxed, and with the largest nothing is" {
