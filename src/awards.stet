@@ -185,13 +185,7 @@ fn directory_of(standings: [Placing]) -> Directory {
 
   var directory: Directory = Map()
   for at, placing in standings {
-    invariant has_no_stranger(directory, standings)
-    invariant every i in 0..at {
-      every done in standings[i].teams { has_team(directory, done) }
-    }
-
     for seat, team in placing.teams {
-      invariant has_no_stranger(directory, standings)
       invariant every i in 0..at {
         every done in standings[i].teams { has_team(directory, done) }
       }

@@ -93,12 +93,6 @@ pub proof fn fees_refuse_nothing(a: Tournament, b: Tournament) {
   require differ_only_in_fees(a.withholding, b.withholding)
 
   claim if a.settle() returns _ { not (b.settle() fails _) }
-
-  prove every residence: Text { a.withholding.has(residence) == b.withholding.has(residence) }
-  prove every i, placing in a.standings {
-    is_payable(placing, a.standings[..i], a.withholding)
-      == is_payable(placing, a.standings[..i], b.withholding)
-  }
 }
 
 // A fee changes nobody's share before tax, nobody's tax, no organization's cut, and nothing on the

@@ -8,6 +8,7 @@ proof fn has_one_spelling(standings: [Placing], a: Person, b: Person) {
   require is_listed(standings, a), is_listed(standings, b)
   claim is_same_person(a, b) == (a == b)
 
+  // Each is in some team, and no two teams or teammates share a name.
   listed_in_a_team(standings, a)
   listed_in_a_team(standings, b)
 }
@@ -29,14 +30,6 @@ proof fn spells_right(payout: AwardPayout, award: Award, standings: [Placing], p
     is_same_person(winner.person(), person) == goes_to(winner, person)
   } by {
     has_one_spelling(standings, winner.person(), person)
-  }
-
-  prove every i, winner in award.winners {
-    is_same_person(payout.winners[i].person(), winner.person())
-  }
-
-  prove every i, winner in award.winners {
-    is_same_person(winner.person(), person) == goes_to(payout.winners[i], person)
   }
 }
 
@@ -67,11 +60,9 @@ proof fn same_from_award(
 
   // The other standings may spell other people differently, but not this person.
   spells_right(second[at], b.awards[at], b.standings, person)
-  if a.awards[at] == b.awards[at] {
-    prove every i, winner in first[at].winners {
-      worth_to(winner, person) == worth_to(second[at].winners[i], person)
-    }
-  } else {
+
+  // If the award has changed, the person gets none of it in either tournament.
+  if a.awards[at] != b.awards[at] {
     prove every winner in first[at].winners { worth_to(winner, person) == 0 }
     prove every winner in second[at].winners { worth_to(winner, person) == 0 }
   }
