@@ -1,5 +1,4 @@
-#!/usr/bin/env python3
-"""Compares the built program with a model in exact fractions, on random and large tournaments."""
+"""A model in exact fractions, and random tournaments on which to compare the program with it."""
 import json
 import os
 import random
@@ -12,6 +11,7 @@ from itertools import zip_longest
 from math import floor
 
 MAX_WON = 2**63 - 1
+KNOCKOUT = [1] + [2**stage for stage in range(14)]  # The sizes of the ties among 16,384 teams.
 rng = random.Random(2027)
 
 
@@ -389,18 +389,3 @@ def some_event(name, base_prize, tie_sizes, paid_places, places_in_won=0, awards
     add_thresholds(event)
     add_fees(event)
     return event
-
-
-for number in range(300):
-    ties = [rng.randint(1, 4) for _ in range(rng.randrange(5))]
-    check(some_event(f"event {number}", some_won(), ties, rng.randint(1, 8)))
-
-for number in range(300):
-    ties = [rng.randint(1, 4) for _ in range(rng.randrange(5))]
-    in_won = {"places_in_won": rng.randrange(9), "awards": rng.randrange(5)}
-    check(some_event(f"event {number} in won", some_won(), ties, rng.randint(1, 8), **in_won))
-
-# A knockout of 16,384 teams, for the largest pool.
-knockout = [1] + [2**stage for stage in range(14)]
-check(some_event("the open", MAX_WON, knockout, 10_000))
-check(some_event("the open in won", MAX_WON, knockout, 10_000, places_in_won=20_000, awards=20_000))
